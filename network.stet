@@ -1,0 +1,75 @@
+// The cells that regions spread over, and the links between them.
+
+import graph
+
+// Joins two cells, in both directions. The length is only passed on to the caller's cost function.
+// Its default leaves room for a diagonal or a little roughness, since costs are whole numbers.
+pub data Link { a: Int, b: Int, length: u32 = 100 }
+
+// A step along a link, in one direction. `link` is its position in the list that built the network.
+pub data Crossing { from: Size, to: Size, link: Size, length: u32 }
+
+// A case holds the position of the link or the rim entry that names a cell which doesn't exist.
+pub type NetworkError = bad_link(Size) | bad_rim(Size) | too_large
+
+NetworkError is Shown {
+  fn text(self) -> Text {
+    match self {
+      :bad_link(link) => "link {link} names a cell that isn't in the network"
+      :bad_rim(entry) => "rim entry {entry} names a cell that isn't in the network"
+      :too_large => "a network can have at most 2^30 cells and 2^30 links"
+    }
+  }
+}
+
+// Cells are numbered from 0. Copies of a network share its tables, so they cost nothing.
+pub type Network { pub readonly cell_count: Size, tables: Frozen<Tables> }
+  where cell_count == tables.adjacency.graph.node_count
+
+type Tables { adjacency: graph.Network, lengths: List<u32>, is_rim: List<Bool> }
+  where lengths.size == adjacency.edge_count, is_rim.size == adjacency.graph.node_count
+
+// `rim` lists the cells on the edge of the map, which decide what counts as enclosed.
+pub fn Network.new(cell_count: Size, links: [Link], rim: [Int] = []) -> Network fails NetworkError {
+  if links.find_where(link => not (0 <= link.a < cell_count and 0 <= link.b < cell_count))
+      is some(at) {
+    fail :bad_link(at)
+  }
+
+  if rim.find_where(cell => not 0 <= cell < cell_count) is some(at) { fail :bad_rim(at) }
+  ends = links.map(link => (link.a, link.b))
+  adjacency = graph.Network.undirected(cell_count, ends) else fail :too_large
+
+  var is_rim = List.filled(cell_count, false)
+  for cell in rim { is_rim[cell] = true }
+  lengths = links.map(link => link.length)
+  Network { cell_count, tables: Frozen.of(Tables { adjacency, lengths, is_rim }) }
+}
+
+pub fn Network.is_rim(self, cell: Size) -> Bool {
+  require cell < @cell_count
+
+  @tables.is_rim[cell]
+}
+
+// Returns every step that leads out of a cell.
+pub fn Network.crossings(self, from: Size) -> List<Crossing> {
+  require from < @cell_count
+
+  List.filled_by(@exit_count(from), exit => @crossing(from, exit))
+}
+
+// This and `crossing` give the same steps as `crossings`, without making a list.
+pub fn Network.exit_count(self, from: Size) -> Size {
+  require from < @cell_count
+
+  @tables.adjacency.successors(from).size
+}
+
+pub fn Network.crossing(self, from: Size, exit: Size) -> Crossing {
+  require from < @cell_count, exit < @exit_count(from)
+
+  to = @tables.adjacency.successors(from)[exit]
+  link = @tables.adjacency.out_edges(from)[exit]
+  Crossing { from, to, link, length: @tables.lengths[link] }
+}
