@@ -1,5 +1,7 @@
 // The cells that regions spread over, and the links between them.
 
+part grids
+
 import graph
 
 // Joins two cells, in both directions. The length is only passed on to the caller's cost function.

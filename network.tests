@@ -30,3 +30,42 @@ test "a link or a rim entry has to name a cell" {
 
 expect Network.new(0, []).cell_count == 0
 expect Network.new(1 << 40, []) fails :too_large
+
+fn neighbors(network: Network, cell: Size) -> List<(Int, u32)> {
+  network.crossings(cell).map(crossing => (Int(crossing.to), crossing.length)).sorted()
+}
+
+test "a grid links the cells whose centers are close, by their distance" {
+  (width, height, shape) = (each(0..5), each(0..5), each("square", "diagonal", "hex"))
+  network = match shape {
+    "hex" => Network.hex_grid(width, height)
+    else => Network.square_grid(width, height, diagonals: shape == "diagonal")
+  }
+
+  centers = List.filled_by(width * height, cell => {
+    (x, y) = (F64(cell % width), F64(cell / width))
+    if shape == "hex" { (x + F64(cell / width % 2) / 2.0, y * 0.75.sqrt()) } else { (x, y) }
+  })
+
+  expect network.cell_count == centers.size
+  for from, (x, y) in centers {
+    var expected = List<(Int, u32)>()
+    for to, (other_x, other_y) in centers {
+      distance = ((x - other_x).hypot(y - other_y) * 100.0).round().to_int() else panic("finite")
+      if distance == 100 or (shape == "diagonal" and distance == 141) {
+        expected.push((to, u32(distance)))
+      }
+    }
+
+    expect neighbors(network, from) == expected
+    expect network.is_rim(from)
+      == (expected.size < match shape {
+        "square" => 4
+        "hex" => 6
+        else => 8
+      })
+  }
+}
+
+expect Network.square_grid(1 << 40, 1 << 40) fails :too_large
+expect Network.hex_grid(0, 1 << 40).cell_count == 0

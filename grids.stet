@@ -1,0 +1,52 @@
+// Ready-made networks. In each, the cell in column x of row y is number `y * width + x`, and the
+// rim is the first and last row and column.
+part of network
+
+// Leads from a cell to a neighbor that has a higher number.
+data Offset { right: Int, down: Int, length: u32 = 100 }
+
+const sides: List<Offset> = [Offset { right: 1, down: 0 }, Offset { right: 0, down: 1 }]
+
+const corners: List<Offset> = [
+  Offset { right: -1, down: 1, length: 141 },
+  Offset { right: 1, down: 1, length: 141 },
+]
+
+// Links each square to its four sides, with a length of 100. Diagonal links have a length of 141.
+// They make regions rounder, but let a front slip between two cells that meet at a corner.
+pub fn Network.square_grid(width: Size, height: Size, diagonals: Bool = false) -> Network
+    fails NetworkError {
+  offsets = if diagonals { sides + corners } else { sides }
+  grid(width, height, offsets, offsets)
+}
+
+// Links each hexagon to its six neighbors, with a length of 100. Odd rows are half a cell to the
+// right.
+pub fn Network.hex_grid(width: Size, height: Size) -> Network fails NetworkError {
+  even_rows = sides + [Offset { right: -1, down: 1 }]
+  odd_rows = sides + [Offset { right: 1, down: 1 }]
+  grid(width, height, even_rows, odd_rows)
+}
+
+fn grid(width: Size, height: Size, even_rows: [Offset], odd_rows: [Offset]) -> Network
+    fails NetworkError {
+  // This comes first, so that an impossible grid doesn't fill memory before it's refused.
+  if i128(width) * height > 1 << 30 { fail :too_large }
+
+  var links = List<Link>(), rim = List<Int>()
+  for cell in 0..width * height {
+    (x, y) = (cell % width, cell / width)
+    if x == 0 or y == 0 or x == width - 1 or y == height - 1 { rim.push(cell) }
+    for offset in if y % 2 == 0 { even_rows } else { odd_rows } {
+      if 0 <= x + offset.right < width and y + offset.down < height {
+        links.push(Link {
+          a: cell,
+          b: cell + offset.down * width + offset.right,
+          length: offset.length,
+        })
+      }
+    }
+  }
+
+  Network.new(width * height, links, rim)
+}
