@@ -62,13 +62,13 @@ pub fn Network.crossings(self, from: Size) -> List<Crossing> {
 }
 
 // This and `crossing` give the same steps as `crossings`, without making a list.
-pub fn Network.exit_count(self, from: Size) -> Size {
+internal fn Network.exit_count(self, from: Size) -> Size {
   require from < @cell_count
 
   @tables.adjacency.successors(from).size
 }
 
-pub fn Network.crossing(self, from: Size, exit: Size) -> Crossing {
+internal fn Network.crossing(self, from: Size, exit: Size) -> Crossing {
   require from < @cell_count, exit < @exit_count(from)
 
   to = @tables.adjacency.successors(from)[exit]

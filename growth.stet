@@ -1,0 +1,41 @@
+// Advances every front in time order.
+
+import ./atlas { Arrival, Atlas }
+import ./network { Crossing, Network }
+import ./seed { Cost, GrowthError, Seed }
+
+pub fn grow<Kind: Owned>(
+  network: Network,
+  seeds: [Seed<Kind>],
+  cost: pure fn(Kind, Crossing) -> Cost?,
+) -> Atlas fails GrowthError {
+  var atlas = Atlas.blank(network, seeds.size), fronts = Heap<Arrival>()
+  for index, seed in seeds {
+    if not 0 <= seed.cell < network.cell_count { fail :no_such_cell(index) }
+    fronts.push(Arrival { time: 0, seed: index, cell: seed.cell, from: none }, comes_before)
+  }
+
+  while fronts.pop(comes_before) is some(front) {
+    if atlas.is_claimed(front.cell) { continue }
+    atlas.record(front)
+
+    seed = seeds[front.seed]
+    for exit in 0..network.exit_count(front.cell) {
+      crossing = network.crossing(front.cell, exit)
+      if atlas.is_claimed(crossing.to) { continue }
+      price = cost(seed.kind, crossing) else continue
+      time = seed.arrival_time(front.time, price) else fail :time_overflow(front.seed)
+      fronts.push(
+        Arrival { time, seed: front.seed, cell: crossing.to, from: front.cell },
+        comes_before,
+      )
+    }
+  }
+
+  atlas
+}
+
+// `from` is compared too, so that nothing depends on the order of the links.
+fn comes_before(a: Arrival, b: Arrival) -> Bool {
+  (a.time, a.seed, a.cell, a.from else -1) < (b.time, b.seed, b.cell, b.from else -1)
+}
