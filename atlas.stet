@@ -5,8 +5,15 @@ import ./network { Network }
 // A seed's front reaches a cell. `from` is the cell that it came from, or none at the seed itself.
 pub data Arrival { time: Int, seed: Size, cell: Size, from: Size? }
 
+// How a seed has fared. An overtaken one holds the seed that got its cell first.
+pub type Fate = waiting | overtaken(Size) | has_room | full
+
+// What an atlas needs to know of a seed.
+internal data Origin { cell: Size, max_cells: Size? }
+
 pub type Atlas {
   pub readonly network: Network,
+  origins: List<Origin>,
   // The arrivals that claimed a cell, in the order that they happened.
   pub readonly history: List<Arrival>,
   // How many cells each seed holds.
@@ -15,11 +22,12 @@ pub type Atlas {
   positions: List<u32?>,
 }
 
-internal fn Atlas.blank(network: Network, seed_count: Size) -> Atlas {
+internal fn Atlas.blank(network: Network, origins: [Origin]) -> Atlas {
   Atlas {
     network,
+    origins,
     history: [],
-    sizes: List.filled(seed_count, 0),
+    sizes: List.filled(origins.size, 0),
     positions: List.filled(network.cell_count, none),
   }
 }
@@ -34,6 +42,19 @@ pub fn Atlas.is_claimed(self, cell: Size) -> Bool {
   require cell < @network.cell_count
 
   @positions[cell] is not none
+}
+
+internal fn Atlas.is_full(self, seed: Size) -> Bool {
+  @origins[seed].max_cells is some(limit) and @sizes[seed] >= limit
+}
+
+// A seed with a limit of 0 is full from the outset.
+pub fn Atlas.fate(self, seed: Size) -> Fate {
+  require seed < @sizes.size
+
+  if @is_full(seed) { return :full }
+  owner = @owner(@origins[seed].cell) else return :waiting
+  if owner == seed { :has_room } else { :overtaken(owner) }
 }
 
 // Says who claimed a cell, when and from where. It returns none if nobody did.

@@ -1,6 +1,6 @@
 // Advances every front in time order.
 
-import ./atlas { Arrival, Atlas }
+import ./atlas { Arrival, Atlas, Origin }
 import ./network { Crossing, Network }
 import ./seed { Cost, GrowthError, Seed }
 
@@ -9,15 +9,23 @@ pub fn grow<Kind: Owned>(
   seeds: [Seed<Kind>],
   cost: pure fn(Kind, Crossing) -> Cost?,
 ) -> Atlas fails GrowthError {
-  var atlas = Atlas.blank(network, seeds.size), fronts = Heap<Arrival>()
+  var origins = List<Origin>(), fronts = Heap<Arrival>()
   for index, seed in seeds {
     if not 0 <= seed.cell < network.cell_count { fail :no_such_cell(index) }
-    fronts.push(Arrival { time: 0, seed: index, cell: seed.cell, from: none }, comes_before)
+    origins.push(Origin { cell: seed.cell, max_cells: seed.max_cells })
+    fronts.push(
+      Arrival { time: seed.start, seed: index, cell: seed.cell, from: none },
+      comes_before,
+    )
   }
 
+  // A cell can have several fronts on their way to it. The later ones can't be dropped early, since
+  // the first one's region may be full by the time that it arrives.
+  var atlas = Atlas.blank(network, origins)
   while fronts.pop(comes_before) is some(front) {
-    if atlas.is_claimed(front.cell) { continue }
+    if atlas.is_claimed(front.cell) or atlas.is_full(front.seed) { continue }
     atlas.record(front)
+    if atlas.is_full(front.seed) { continue }
 
     seed = seeds[front.seed]
     for exit in 0..network.exit_count(front.cell) {

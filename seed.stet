@@ -11,6 +11,10 @@ pub data Seed<Kind: Owned> {
   kind: Kind,
   // Each unit of cost takes this many ticks, so a pace of 2 is half as fast as a pace of 1.
   pace: Pace = 1,
+  // When it tries to claim its own cell. If the cell has been taken by then, it never grows.
+  start: Int = 0,
+  // The most cells that its region may have, including its own.
+  max_cells: Size? = none,
 }
 
 // Each case holds the position of the seed that's at fault.

@@ -65,3 +65,41 @@ test "a time that's too large is refused" {
   expect grow(row(3), [walker(0)], (_, _) => huge) fails :time_overflow(0)
   expect grow(row(2), [Seed { ..walker(0), pace: 2 }], (_, _) => huge) fails :time_overflow(0)
 }
+
+test "a late seed grows from its start time" {
+  atlas = grow(row(9), [walker(0), Seed { ..walker(8), start: 3 }], one_tick)
+  expect draw(atlas) == "aaaaaabbb" and atlas.arrival(8)?.time == 3 and atlas.fate(1) == :has_room
+}
+
+test "a start can be any Int" {
+  start = each(Int.min_value(), -7, Int.max_value() - 1)
+  expect grow(row(2), [Seed { ..walker(0), start }], one_tick).arrival_times() == [start, start + 1]
+}
+
+test "a seed that's overtaken never grows, even where there's land left for it" {
+  seeds = [Seed { ..walker(2), start: 3 }, Seed { ..walker(0), max_cells: 3 }]
+  atlas = grow(row(5), seeds, one_tick)
+  expect draw(atlas) == "bbb.." and atlas.fate(0) == :overtaken(1) and atlas.fate(1) == :full
+}
+
+test "a front that arrives just as a seed starts is in a tie with it" {
+  late = Seed { ..walker(2), start: 2 }
+  expect draw(grow(row(4), [walker(0), late], one_tick)) == "aaaa"
+  expect draw(grow(row(4), [late, walker(0)], one_tick)) == "bbaa"
+}
+
+test "a region with room for one of two cells takes the one with the lower number" {
+  expect draw(grow(row(5), [Seed { ..walker(2), max_cells: 2 }], one_tick)) == ".aa.."
+}
+
+test "a cell that a full region was about to reach goes to the next front" {
+  seeds = [Seed { ..walker(1), max_cells: 2 }, Seed { ..walker(3), pace: 50 }]
+  atlas = grow(row(4), seeds, one_tick)
+  expect draw(atlas) == "aabb" and atlas.arrival(2)?.time == 50
+}
+
+test "a seed with a limit of 0 leaves its cell to others" {
+  atlas =
+    grow(row(2), [Seed { ..walker(0), max_cells: 0 }, Seed { ..walker(0), start: 9 }], one_tick)
+  expect draw(atlas) == "bb" and atlas.fate(0) == :full
+}
