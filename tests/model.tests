@@ -1,0 +1,27 @@
+import ./worlds { World, busy_world, cell_count, grown, modeled }
+
+fn expect_modeled_growth(world: World) {
+  atlas = grown(world)
+  history = modeled(world)
+  expect atlas.history == history
+  for cell in 0..cell_count {
+    expect atlas.arrival(cell) == history.first_where(past => past.cell == cell)
+  }
+
+  for seed, plant in world.plants {
+    cells = history.filter(past => past.seed == seed).map(past => past.cell)
+    expect atlas.regions()[seed] == cells and atlas.sizes[seed] == cells.size
+    match atlas.fate(seed) {
+      :full => expect plant.max_cells == cells.size
+      :has_room => expect 0 < cells.size < (plant.max_cells else cell_count + 1)
+      :overtaken(rival) => expect cells.is_empty() and atlas.owner(plant.cell) == rival
+      :waiting => panic("every seed has had its turn by the end")
+    }
+  }
+}
+
+test "growth agrees with the model" (world: World) { expect_modeled_growth(world) }
+
+test "growth agrees with the model in busy worlds" {
+  for number in 0..2000 { expect_modeled_growth(busy_world(number)) }
+}

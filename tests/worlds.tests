@@ -1,0 +1,96 @@
+// Small generated worlds, and a slow model of growth that's written from the spec's words.
+import random
+import territories { Arrival, Atlas, Link, Network, Seed, grow }
+
+// With so few cells and such small numbers, ties and shared cells are common.
+pub const cell_count = 8
+pub type Cell = Int where 0 <= it < cell_count
+pub type Small = Int where 0 <= it <= 3
+
+// A road has a cost in each direction for each of two kinds, where none is a barrier.
+pub data Road { a: Cell, b: Cell, forward: [Small?; 2], back: [Small?; 2] }
+pub data Plant { cell: Cell, kind: Bool, slowness: Small, start: Small, max_cells: Small? }
+pub data World { roads: List<Road>, plants: List<Plant>, rim: List<Cell> }
+
+pub fn grown(world: World) -> Atlas {
+  links = world.roads.map(road => Link { a: road.a, b: road.b })
+  network = Network.new(cell_count, links, world.rim.map(cell => Int(cell)))
+  seeds = world.plants.map(plant => Seed {
+    cell: plant.cell,
+    kind: Int(plant.kind),
+    pace: plant.slowness + 1,
+    start: plant.start,
+    max_cells: plant.max_cells,
+  })
+
+  grow(network, seeds, (kind, step) => {
+    road = world.roads[step.link]
+    try if step.from == road.a { road.forward[kind] } else { road.back[kind] }
+  })
+}
+
+// For each cell that's claimed, this lists every possible move afresh and takes the first.
+pub fn modeled(world: World) -> List<Arrival> {
+  var history = List<Arrival>()
+  loop {
+    eligible = moves(world, history).filter(move => {
+      size = history.count(past => past.seed == move.seed)
+      has_room = world.plants[move.seed].max_cells is not some(limit) or size < limit
+      has_room and history.all(past => past.cell != move.cell)
+    })
+
+    first = eligible.min_by(move => (move.time, move.seed, move.cell, move.from else 0))
+    history.push(first else return history)
+  }
+}
+
+fn moves(world: World, history: [Arrival]) -> List<Arrival> {
+  var found = List<Arrival>()
+  for seed, plant in world.plants {
+    found.push(Arrival { time: plant.start, seed, cell: plant.cell, from: none })
+  }
+
+  for past in history {
+    plant = world.plants[past.seed]
+    for road in world.roads {
+      for (from, to, costs) in [(road.a, road.b, road.forward), (road.b, road.a, road.back)] {
+        if from == past.cell and costs[Int(plant.kind)] is some(cost) {
+          time = past.time + cost * (plant.slowness + 1)
+          found.push(Arrival { time, seed: past.seed, cell: to, from })
+        }
+      }
+    }
+  }
+
+  found
+}
+
+// Generated worlds often have few open roads. In these, a few seeds have plenty to fight over.
+pub fn busy_world(number: Int) -> World {
+  var rng = random.new(number), world = World { roads: [], plants: [], rim: [] }
+  for _ in 0..rng.between(6, 14) {
+    world.roads.push(Road {
+      a: rng.below(cell_count),
+      b: rng.below(cell_count),
+      forward: [small_or_none(edit rng), small_or_none(edit rng)],
+      back: [small_or_none(edit rng), small_or_none(edit rng)],
+    })
+  }
+
+  for _ in 0..rng.between(1, 5) {
+    world.plants.push(Plant {
+      cell: rng.below(cell_count),
+      kind: rng.chance(0.5),
+      slowness: rng.below(2),
+      start: rng.below(4),
+      max_cells: if rng.chance(0.5) { none } else { rng.below(4) },
+    })
+  }
+
+  for _ in 0..rng.below(3) { world.rim.push(rng.below(cell_count)) }
+  world
+}
+
+fn small_or_none(edit rng: random.Rng) -> Small? {
+  if rng.chance(0.2) { none } else { rng.below(4) }
+}
