@@ -25,3 +25,4 @@
 - `grow` fails with `:time_overflow` as soon as a front sets out on a crossing whose end an Int can't
   hold, even if another front would have got there first.
 - Links may repeat, or join a cell to itself. A network has at most 2^30 cells and 2^30 links.
+- Noise belongs to the cell that's entered, and never delays a seed's start. Half a tick of delay rounds up.

@@ -8,7 +8,10 @@ pub fn grow<Kind: Owned>(
   network: Network,
   seeds: [Seed<Kind>],
   cost: pure fn(Kind, Crossing) -> Cost?,
+  noise: [F64],
 ) -> Atlas fails GrowthError {
+  check_noise(noise, network.cell_count, is_needed: seeds.any(seed => seed.roughness > 0.0))
+
   var origins = List<Origin>(), fronts = Heap<Arrival>()
   for index, seed in seeds {
     if not 0 <= seed.cell < network.cell_count { fail :no_such_cell(index) }
@@ -32,7 +35,8 @@ pub fn grow<Kind: Owned>(
       crossing = network.crossing(front.cell, exit)
       if atlas.is_claimed(crossing.to) { continue }
       price = cost(seed.kind, crossing) else continue
-      time = seed.arrival_time(front.time, price) else fail :time_overflow(front.seed)
+      bump = if noise.is_empty() { 0.0 } else { noise[crossing.to] }
+      time = seed.arrival_time(front.time, price, bump) else fail :time_overflow(front.seed)
       fronts.push(
         Arrival { time, seed: front.seed, cell: crossing.to, from: front.cell },
         comes_before,
@@ -41,6 +45,12 @@ pub fn grow<Kind: Owned>(
   }
 
   atlas
+}
+
+fn check_noise(noise: [F64], cell_count: Size, is_needed: Bool) fails GrowthError {
+  if noise.is_empty() and not is_needed { return }
+  if noise.size != cell_count { fail :wrong_noise_count }
+  if noise.find_where(number => not 0.0 <= number <= 1.0) is some(cell) { fail :bad_noise(cell) }
 }
 
 // `from` is compared too, so that nothing depends on the order of the links.

@@ -3,6 +3,7 @@
 // Times are whole ticks of any length, so that ties are exact and the same on every machine.
 pub type Cost = Int where it >= 0
 pub type Pace = Int where it >= 1
+pub type Roughness = F64 where 0.0 <= it <= F64.max_value()
 
 // A seed is known by its position in the list that's given to `grow`.
 pub data Seed<Kind: Owned> {
@@ -15,21 +16,33 @@ pub data Seed<Kind: Owned> {
   start: Int = 0,
   // The most cells that its region may have, including its own.
   max_cells: Size? = none,
+  // How much a cell's noise slows it. At 0.5, entering a cell takes up to half as long again.
+  roughness: Roughness = 0.0,
 }
 
-// Each case holds the position of the seed that's at fault.
-pub type GrowthError = no_such_cell(Size) | time_overflow(Size)
+// `bad_noise` holds a cell, and the other cases that have a number hold a seed.
+pub type GrowthError =
+  | no_such_cell(Size)
+  | wrong_noise_count
+  | bad_noise(Size)
+  | time_overflow(Size)
 
 GrowthError is Shown {
   fn text(self) -> Text {
     match self {
       :no_such_cell(seed) => "seed {seed} is on a cell that isn't in the network"
+      :wrong_noise_count => "roughness needs one number of noise for each cell"
+      :bad_noise(cell) => "the noise for cell {cell} isn't from 0 to 1"
       :time_overflow(seed) => "a front of seed {seed} would arrive later than an Int can hold"
     }
   }
 }
 
 // Returns when a front that sets out at `time` ends a crossing, or none if an Int can't hold that.
-internal fn Seed.arrival_time(self, time: Int, cost: Cost) -> Int? {
-  time.checked_add(try cost.checked_mul(@pace))
+internal fn Seed.arrival_time(self, time: Int, cost: Cost, noise: F64) -> Int? {
+  ticks = try cost.checked_mul(@pace)
+
+  // Only the delay goes through a float, so a smooth seed's times are exact however large they are.
+  delay = try (@roughness * noise * F64(ticks)).round().to_int()
+  time.checked_add(try ticks.checked_add(delay))
 }

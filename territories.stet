@@ -15,6 +15,7 @@ pub type NetworkError = network.NetworkError
 
 pub type Seed<Kind: Owned> = seed.Seed<Kind>
 pub type Pace = seed.Pace
+pub type Roughness = seed.Roughness
 pub type Cost = seed.Cost
 pub type GrowthError = seed.GrowthError
 
@@ -23,7 +24,8 @@ pub type Arrival = atlas.Arrival
 pub type Fate = atlas.Fate
 
 // Grows every seed until no front can move. `cost` says what a crossing costs a kind of grower, or
-// returns none if it's a barrier to that kind.
+// returns none if it's a barrier to that kind. If any seed is rough, `noise` needs a number from 0
+// to 1 for each cell.
 //
 // Cells are claimed in order of time. Ties go to the seed that's listed first, and then to the cell
 // with the lowest number.
@@ -31,6 +33,7 @@ pub fn grow<Kind: Owned>(
   network: Network,
   seeds: [Seed<Kind>],
   cost: pure fn(Kind, Crossing) -> Cost?,
+  noise: [F64] = [],
 ) -> Atlas fails GrowthError {
-  growth.grow(network, seeds, cost)
+  growth.grow(network, seeds, cost, noise)
 }

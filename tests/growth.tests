@@ -103,3 +103,25 @@ test "a seed with a limit of 0 leaves its cell to others" {
     grow(row(2), [Seed { ..walker(0), max_cells: 0 }, Seed { ..walker(0), start: 9 }], one_tick)
   expect draw(atlas) == "bb" and atlas.fate(0) == :full
 }
+
+test "noise delays a rough seed, and leaves a smooth one alone" {
+  noise = [1.0, 0.0, 1.0, 0.25]
+  rough = grow(row(4), [Seed { ..walker(0), roughness: 0.5 }], (_, step) => step.length, noise)
+  expect rough.arrival_times() == [0, 100, 250, 363]
+  smooth = grow(row(4), [walker(0)], (_, step) => step.length, noise)
+  expect smooth.arrival_times() == [0, 100, 200, 300]
+}
+
+test "a rough seed needs a number from 0 to 1 for each cell" {
+  rough = [Seed { ..walker(0), roughness: 1.0 }]
+  expect grow(row(2), rough, one_tick) fails :wrong_noise_count
+  expect grow(row(2), [walker(0)], one_tick, [0.5]) fails :wrong_noise_count
+  bad = each(-0.1, 1.1, F64.infinity(), 0.0 / 0.0)
+  expect grow(row(2), rough, one_tick, [0.5, bad]) fails :bad_noise(1)
+}
+
+test "a delay that's too large is refused" {
+  seeds = [Seed { ..walker(0), roughness: F64.max_value() }]
+  expect grow(row(2), seeds, (_, _) => 9, [0.0, 1.0]) fails :time_overflow(0)
+  expect grow(row(2), seeds, (_, _) => 9, [0.0, 0.0]).arrival_times() == [0, 9]
+}

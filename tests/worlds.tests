@@ -9,8 +9,25 @@ pub type Small = Int where 0 <= it <= 3
 
 // A road has a cost in each direction for each of two kinds, where none is a barrier.
 pub data Road { a: Cell, b: Cell, forward: [Small?; 2], back: [Small?; 2] }
-pub data Plant { cell: Cell, kind: Bool, slowness: Small, start: Small, max_cells: Small? }
-pub data World { roads: List<Road>, plants: List<Plant>, rim: List<Cell> }
+
+pub data Plant {
+  cell: Cell,
+  kind: Bool,
+  slowness: Small,
+  start: Small,
+  max_cells: Small?,
+  roughness: Small,
+}
+
+// Noise is in quarters, which floats hold exactly, so that the model can use whole numbers.
+pub type Quarters = Int where 0 <= it <= 4
+
+pub data World {
+  roads: List<Road>,
+  plants: List<Plant>,
+  rim: List<Cell>,
+  noise: [Quarters; cell_count],
+}
 
 pub fn grown(world: World) -> Atlas {
   links = world.roads.map(road => Link { a: road.a, b: road.b })
@@ -21,12 +38,18 @@ pub fn grown(world: World) -> Atlas {
     pace: plant.slowness + 1,
     start: plant.start,
     max_cells: plant.max_cells,
+    roughness: F64(plant.roughness),
   })
 
-  grow(network, seeds, (kind, step) => {
-    road = world.roads[step.link]
-    try if step.from == road.a { road.forward[kind] } else { road.back[kind] }
-  })
+  grow(
+    network,
+    seeds,
+    (kind, step) => {
+      road = world.roads[step.link]
+      try if step.from == road.a { road.forward[kind] } else { road.back[kind] }
+    },
+    noise: world.noise.map(quarters => F64(quarters) / 4.0),
+  )
 }
 
 // For each cell that's claimed, this lists every possible move afresh and takes the first.
@@ -55,7 +78,8 @@ fn moves(world: World, history: [Arrival]) -> List<Arrival> {
     for road in world.roads {
       for (from, to, costs) in [(road.a, road.b, road.forward), (road.b, road.a, road.back)] {
         if from == past.cell and costs[Int(plant.kind)] is some(cost) {
-          time = past.time + cost * (plant.slowness + 1)
+          quarter_ticks = cost * (plant.slowness + 1) * (4 + plant.roughness * world.noise[to])
+          time = past.time + (quarter_ticks + 2) / 4
           found.push(Arrival { time, seed: past.seed, cell: to, from })
         }
       }
@@ -67,7 +91,8 @@ fn moves(world: World, history: [Arrival]) -> List<Arrival> {
 
 // Generated worlds often have few open roads. In these, a few seeds have plenty to fight over.
 pub fn busy_world(number: Int) -> World {
-  var rng = random.new(number), world = World { roads: [], plants: [], rim: [] }
+  var rng = random.new(number)
+  var world = World { roads: [], plants: [], rim: [], noise: [0; cell_count] }
   for _ in 0..rng.between(6, 14) {
     world.roads.push(Road {
       a: rng.below(cell_count),
@@ -84,10 +109,12 @@ pub fn busy_world(number: Int) -> World {
       slowness: rng.below(2),
       start: rng.below(4),
       max_cells: if rng.chance(0.5) { none } else { rng.below(4) },
+      roughness: rng.below(2),
     })
   }
 
   for _ in 0..rng.below(3) { world.rim.push(rng.below(cell_count)) }
+  for edit quarters in world.noise { quarters = rng.below(5) }
   world
 }
 
