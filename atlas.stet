@@ -86,3 +86,14 @@ pub fn Atlas.regions(self) -> List<List<Size>> {
   for arrival in @history { regions[arrival.seed].push(arrival.cell) }
   regions
 }
+
+// Returns the map as it stood at a moment, including the cells that were claimed at just that time.
+pub fn Atlas.at(self, time: Int) -> Atlas {
+  var earlier = Atlas.blank(@network, @origins)
+  for arrival in @history {
+    if arrival.time > time { break }
+    earlier.record(arrival)
+  }
+
+  earlier
+}
