@@ -1,6 +1,8 @@
 // The result of growing: who holds each cell, and since when.
 
-import ./network { Network }
+part borders
+
+import ./network { Crossing, Network }
 
 // A seed's front reaches a cell. `from` is the cell that it came from, or none at the seed itself.
 pub data Arrival { time: Int, seed: Size, cell: Size, from: Size? }

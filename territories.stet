@@ -22,6 +22,7 @@ pub type GrowthError = seed.GrowthError
 pub type Atlas = atlas.Atlas
 pub type Arrival = atlas.Arrival
 pub type Fate = atlas.Fate
+pub type Border = atlas.Border
 
 // Grows every seed until no front can move. `cost` says what a crossing costs a kind of grower, or
 // returns none if it's a barrier to that kind. If any seed is rough, `noise` needs a number from 0
