@@ -26,3 +26,5 @@
   hold, even if another front would have got there first.
 - Links may repeat, or join a cell to itself. A network has at most 2^30 cells and 2^30 links.
 - Noise belongs to the cell that's entered, and never delays a seed's start. Half a tick of delay rounds up.
+- Unclaimed cells that touch no region aren't a pocket. With no rim, as on a globe, every
+  unclaimed area that touches a region is a pocket.

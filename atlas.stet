@@ -1,6 +1,6 @@
 // The result of growing: who holds each cell, and since when.
 
-part borders
+part borders, enclosures
 
 import ./network { Crossing, Network }
 

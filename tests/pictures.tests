@@ -1,5 +1,5 @@
 // Helpers that let a test draw its maps.
-import territories { Atlas, Cost, Crossing, Network }
+import territories { Atlas, Cost, Crossing, Network, Seed, grow }
 
 pub type Kind = walker | swimmer
 
@@ -15,4 +15,19 @@ pub fn draw(atlas: Atlas) -> Text {
   }
 
   picture
+}
+
+// Grows a map that looks like this picture. Each letter's cells have to be in one piece.
+pub fn painted(rows: [Str]) -> Atlas {
+  cells = copy rows.join("").bytes
+  var seeds = List<Seed<u8>>()
+  for letter in u8('a')..=u8('z') {
+    seeds.push(Seed { cell: cells.find(letter) else break, kind: letter })
+  }
+
+  grow(
+    Network.square_grid(rows[0].size, rows.size),
+    seeds,
+    (letter, step) => if cells[step.to] == letter { 1 } else { none },
+  )
 }
