@@ -28,3 +28,4 @@
 - Noise belongs to the cell that's entered, and never delays a seed's start. Half a tick of delay rounds up.
 - Unclaimed cells that touch no region aren't a pocket. With no rim, as on a globe, every
   unclaimed area that touches a region is a pocket.
+- A region with no path at all to the rim isn't an enclave, so a network with no rim has none.

@@ -2,6 +2,7 @@
 
 part borders, enclosures
 
+import graph
 import ./network { Crossing, Network }
 
 // A seed's front reaches a cell. `from` is the cell that it came from, or none at the seed itself.

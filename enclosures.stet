@@ -42,3 +42,51 @@ fn Atlas.flood(self, first: Size, edit is_seen: [Bool]) -> Pocket {
   cells.sort_by_int(cell => cell)
   Pocket { cells, neighbors: neighbors.keys().sorted() }
 }
+
+// A region whose every way to the rim leads through the region of `host`.
+pub data Enclave { seed: Size, host: Size }
+
+// Returns the enclaves in order of their seeds. If they're nested, the host is the innermost one.
+pub fn Atlas.enclaves(self) -> List<Enclave> {
+  contacts = @contacts()
+  outside = contacts.node_count - 1
+
+  // In this tree, a node's ancestors are those that every path from the outside has to pass.
+  tree = contacts.dominators(outside).tree
+  var enclaves = List<Enclave>(), to_visit: List<(Size, Size?)> = [(outside, none)]
+  while to_visit.pop() is some((node, host)) {
+    is_region = node < @sizes.size
+    if is_region and host is some(outer) { enclaves.push(Enclave { seed: node, host: outer }) }
+    for inner in tree.successors(node) {
+      to_visit.push((inner, if is_region { node } else { host }))
+    }
+  }
+
+  enclaves.sort_by(enclave => enclave.seed)
+  enclaves
+}
+
+// Says what touches what. The nodes are the regions, then the unclaimed areas, and last the
+// outside.
+fn Atlas.contacts(self) -> graph.Graph {
+  areas = @unclaimed_areas()
+  outside = @sizes.size + areas.size
+  var touching = List.filled(outside + 1, List<Int>())
+  for border in @borders() { join(edit touching, border.a, border.b) }
+  for seed, cells in @regions() {
+    if @has_rim(cells) { join(edit touching, seed, outside) }
+  }
+
+  for index, area in areas {
+    node = @sizes.size + index
+    for seed in area.neighbors { join(edit touching, node, seed) }
+    if @has_rim(area.cells) { join(edit touching, node, outside) }
+  }
+
+  graph.Graph.of_lists(touching)
+}
+
+fn join(edit touching: [List<Int>], a: Size, b: Size) {
+  touching[a].push(b)
+  touching[b].push(a)
+}

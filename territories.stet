@@ -24,6 +24,7 @@ pub type Arrival = atlas.Arrival
 pub type Fate = atlas.Fate
 pub type Border = atlas.Border
 pub type Pocket = atlas.Pocket
+pub type Enclave = atlas.Enclave
 
 // Grows every seed until no front can move. `cost` says what a crossing costs a kind of grower, or
 // returns none if it's a barrier to that kind. If any seed is rough, `noise` needs a number from 0

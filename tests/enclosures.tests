@@ -1,4 +1,4 @@
-import territories { Atlas, Network, Pocket, Seed, grow }
+import territories { Atlas, Enclave, Network, Pocket, Seed, grow }
 import ./pictures { Kind, painted }
 import ./worlds { World, busy_world, cell_count, grown }
 
@@ -21,6 +21,21 @@ test "a pocket can close and later fill" {
   }
 
   for time in [2, 51] { expect atlas.at(time).pockets().is_empty() }
+}
+
+test "an enclave's host is the innermost region around it, even across unclaimed cells" {
+  atlas = painted([
+    "aaaaaaaaaaaa",
+    "abbbbbaaaaaa",
+    "ab...baddeea",
+    "ab.c.baaaaaa",
+    "ab...baafagg",
+    "abbbbbaa.agg",
+    "aaaaaaaa.agg",
+  ])
+
+  expect atlas.enclaves().map(enclave => (enclave.seed, enclave.host))
+    == [(1, 0), (2, 1), (3, 0), (4, 0)]
 }
 
 // Returns the cells that can be reached from `first` without leaving the open ones.
@@ -55,10 +70,31 @@ fn modeled_pockets(world: World, atlas: Atlas) -> List<Pocket> {
   pockets
 }
 
+fn surrounds(world: World, atlas: Atlas, host: Size, seed: Size) -> Bool {
+  home = world.plants[seed].cell
+  if host == seed or atlas.owner(home) != seed { return false }
+  with_host = reachable(world, home, _ => true)
+  without_host = reachable(world, home, cell => atlas.owner(cell) != host)
+  world.rim.any(cell => with_host.has(cell)) and world.rim.all(cell => not without_host.has(cell))
+}
+
+fn modeled_enclaves(world: World, atlas: Atlas) -> List<Enclave> {
+  seeds = List.filled_by(world.plants.size, seed => seed)
+  seeds.filter_map(seed => {
+    hosts = seeds.filter(host => surrounds(world, atlas, host, seed))
+    host = try hosts.first_where(inner => {
+      hosts.all(outer => outer == inner or surrounds(world, atlas, outer, inner))
+    })
+
+    Enclave { seed, host }
+  })
+}
+
 fn expect_modeled_enclosures(world: World) {
   for time in [0, 2, 4, Int.max_value()] {
     atlas = grown(world).at(time)
     expect atlas.pockets() == modeled_pockets(world, atlas)
+    expect atlas.enclaves() == modeled_enclaves(world, atlas)
   }
 }
 
