@@ -47,6 +47,8 @@ pub fn Atlas.is_claimed(self, cell: Size) -> Bool {
   @positions[cell] is not none
 }
 
+internal fn Atlas.has_limit(self, seed: Size) -> Bool { @origins[seed].max_cells is not none }
+
 internal fn Atlas.is_full(self, seed: Size) -> Bool {
   @origins[seed].max_cells is some(limit) and @sizes[seed] >= limit
 }
