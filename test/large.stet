@@ -1,0 +1,64 @@
+// Grows a million cells, and checks the answers that have a closed form.
+
+import random
+import territories { Link, Network, Seed, grow }
+
+const side = 1000
+
+fn confirm(holds: Bool, what: Str) {
+  if not holds { panic("wrong: {what}") }
+}
+
+// With nothing in their way, two seeds divide a grid by taxicab distance.
+fn two_corners() {
+  last = side * side - 1
+  seeds = [0, last].map(cell => Seed { cell, kind: 0 })
+  atlas = grow(Network.square_grid(side, side), seeds, (_, _) => 1)
+  confirm(atlas.history.size == side * side, "every cell is claimed")
+  for arrival in atlas.history {
+    steps = arrival.cell % side + arrival.cell / side
+    expected = if steps < side { (0, steps) } else { (1, 2 * side - 2 - steps) }
+    confirm((arrival.seed, arrival.time) == expected, "owner and time")
+  }
+
+  confirm(atlas.borders().map(border => border.crossings.size) == [2 * side - 2], "the border")
+}
+
+// Every cell of a row has a seed, so that each enclave is inside the one before.
+fn nested_enclaves() {
+  count = side * side
+  links = List.filled_by(count - 1, cell => Link { a: cell, b: cell + 1 })
+  seeds = List.filled_by(count, cell => Seed { cell, kind: 0 })
+  enclaves = grow(Network.new(count, links, rim: [0]), seeds, (_, _) => 1).enclaves()
+  confirm(enclaves.size == count - 1, "the number of enclaves")
+  confirm(enclaves.all(enclave => enclave.host == enclave.seed - 1), "the hosts")
+}
+
+fn rough_grains() {
+  var rng = random.new(1)
+  noise = List.filled_by(side * side, _ => rng.float())
+  seeds = List.filled_by(1000, _ => Seed {
+    cell: rng.below(side * side),
+    kind: 0,
+    start: rng.below(2000),
+    max_cells: rng.below(3000),
+    roughness: 2.0,
+  })
+
+  network = Network.square_grid(side, side, diagonals: true)
+  atlas = grow(network, seeds, (_, step) => step.length, noise)
+  for seed, size in atlas.sizes {
+    confirm(size <= (seeds[seed].max_cells else size), "a limit")
+  }
+
+  confirm(atlas.at(Int.max_value()).history == atlas.history, "the last moment")
+  for pocket in atlas.pockets() {
+    confirm(pocket.cells.all(cell => atlas.owner(cell) is none), "a pocket is unclaimed")
+  }
+}
+
+fn main() {
+  two_corners()
+  nested_enclaves()
+  rough_grains()
+}
