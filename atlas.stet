@@ -16,7 +16,7 @@ internal data Origin { cell: Size, max_cells: Size? }
 
 pub type Atlas {
   pub readonly network: Network,
-  origins: List<Origin>,
+  internal readonly origins: List<Origin>,
   // The arrivals that claimed a cell, in the order that they happened.
   pub readonly history: List<Arrival>,
   // How many cells each seed holds.
@@ -24,8 +24,56 @@ pub type Atlas {
   // Where each cell is in the history.
   positions: List<u32?>,
 }
+  claim @sizes.size == @origins.size and @positions.size == @network.cell_count
+
+  // The positions and the history agree, so no cell is claimed twice.
+  claim every i, arrival in @history {
+    arrival.seed < @origins.size
+      and arrival.cell < @positions.size
+      and @positions[arrival.cell] is some(at)
+      and at == i
+  }
+
+  claim every cell, position in @positions {
+    if position is some(i) { i < @history.size and @history[i].cell == cell }
+  }
+
+  // No region has more cells than its limit.
+  claim every seed, size in @sizes { size == @history.count(arrival => arrival.seed == seed) }
+  claim every seed, origin in @origins {
+    if origin.max_cells is some(limit) { @sizes[seed] <= limit }
+  }
+
+  // Each cell is its seed's own, or is linked to an earlier cell of the same region. So following
+  // `from` always leads back to the seed, without leaving the region.
+  claim every i, arrival in @history {
+    if arrival.from is some(from) {
+      @network.is_linked(from, arrival.cell)
+        and @positions[from] is some(earlier)
+        and earlier < i
+        and @history[earlier].seed == arrival.seed
+    } else {
+      arrival.cell == @origins[arrival.seed].cell
+    }
+  }
+
+  // A seed that didn't claim its own cell has no other.
+  claim every arrival in @history {
+    @origins[arrival.seed].cell < @positions.size
+      and @positions[@origins[arrival.seed].cell] is some(first)
+      and @history[first].seed == arrival.seed
+      and @history[first].from is none
+  }
+
+  claim every i, later in @history {
+    every j in 0..i { @history[j].time <= later.time }
+  }
 
 internal fn Atlas.blank(network: Network, origins: [Origin]) -> Atlas {
+  claim identical(result.network, network)
+    and result.origins == origins
+    and result.history.is_empty()
+
   Atlas {
     network,
     origins,
@@ -36,9 +84,26 @@ internal fn Atlas.blank(network: Network, origins: [Origin]) -> Atlas {
 }
 
 internal fn Atlas.record(edit self, arrival: Arrival) {
+  proved require @adjoins(arrival)
+  proved require not @is_claimed(arrival.cell) and not @is_full(arrival.seed)
+  proved require every earlier in @history { earlier.time <= arrival.time }
+  claim @history == old @history + [arrival]
+  claim identical(@network, old @network) and @origins == old @origins
+
   @positions[arrival.cell] = u32(@history.size)
   @history.push(arrival)
   @sizes[arrival.seed] += 1
+}
+
+// Whether a front is at its own seed, or has come along a link from a cell of its own region.
+internal spec fn Atlas.adjoins(self, front: Arrival) -> Bool {
+  front.seed < @origins.size
+    and front.cell < @network.cell_count
+    and if front.from is some(from) {
+      @network.is_linked(from, front.cell) and @owner(from) == front.seed
+    } else {
+      front.cell == @origins[front.seed].cell
+    }
 }
 
 pub fn Atlas.is_claimed(self, cell: Size) -> Bool {
@@ -94,9 +159,23 @@ pub fn Atlas.regions(self) -> List<List<Size>> {
 
 // Returns the map as it stood at a moment, including the cells that were claimed at just that time.
 pub fn Atlas.at(self, time: Int) -> Atlas {
+  claim result.history == @history.filter(arrival => arrival.time <= time)
+  claim every cell in 0..@network.cell_count {
+    result.arrival(cell)
+      == if @arrival(cell) is some(arrival) and arrival.time <= time { some(arrival) } else { none }
+  }
+
   var earlier = Atlas.blank(@network, @origins)
-  for arrival in @history {
+  for i, arrival in @history {
+    invariant earlier.history == @history[..i]
+    invariant identical(earlier.network, @network) and earlier.origins == @origins
+    invariant every past in earlier.history { past.time <= time }
+
     if arrival.time > time { break }
+    proof count_join(@history[..i], @history[i..], past => past.seed == arrival.seed)
+    prove @history[..i] + @history[i..] == @history
+    prove @history[i..].count(past => past.seed == arrival.seed) >= 1
+    prove earlier.sizes[arrival.seed] < @sizes[arrival.seed]
     earlier.record(arrival)
   }
 

@@ -1,7 +1,7 @@
 // Advances every front in time order.
 
 import ./atlas { Arrival, Atlas, Origin }
-import ./fronts { Fronts }
+import ./race { Race }
 import ./network { Crossing, Network }
 import ./seed { Cost, GrowthError, Seed }
 
@@ -11,34 +11,51 @@ pub fn grow<Kind: Owned>(
   cost: pure fn(Kind, Crossing) -> Cost?,
   noise: [F64],
 ) -> Atlas fails GrowthError {
+  claim if succeeds {
+    identical(result.network, network) and result.origins.size == seeds.size
+  }
+
+  claim if succeeds {
+    every index, seed in seeds {
+      result.origins[index].cell == seed.cell and result.origins[index].max_cells == seed.max_cells
+    }
+  }
+
   check_noise(noise, network.cell_count, is_needed: seeds.any(seed => seed.roughness > 0.0))
   if seeds.find_where(seed => not 0 <= seed.cell < network.cell_count) is some(index) {
     fail :no_such_cell(index)
   }
 
   origins = seeds.map(seed => Origin { cell: seed.cell, max_cells: seed.max_cells })
-  var atlas = Atlas.blank(network, origins), fronts = Fronts.new(network.cell_count)
+  var race = Race.new(network, origins)
   for index, seed in seeds {
-    fronts.send(Arrival { time: seed.start, seed: index, cell: seed.cell, from: none }, atlas)
+    invariant identical(race.atlas.network, network) and race.atlas.origins == origins
+    invariant race.atlas.history.is_empty()
+
+    race.send(Arrival { time: seed.start, seed: index, cell: seed.cell, from: none })
   }
 
-  while fronts.next() is some(front) {
-    if atlas.is_claimed(front.cell) or atlas.is_full(front.seed) { continue }
-    atlas.record(front)
-    if atlas.is_full(front.seed) { continue }
+  while not race.queue.is_empty() {
+    invariant identical(race.atlas.network, network) and race.atlas.origins == origins
+
+    front = race.advance() else continue
+    if race.atlas.is_full(front.seed) { continue }
 
     seed = seeds[front.seed]
+    spec before = race.atlas
     for exit in 0..network.exit_count(front.cell) {
+      invariant identical(race.atlas, before)
+
       crossing = network.crossing(front.cell, exit)
-      if atlas.is_claimed(crossing.to) { continue }
+      if race.atlas.is_claimed(crossing.to) { continue }
       price = cost(seed.kind, crossing) else continue
       bump = if noise.is_empty() { 0.0 } else { noise[crossing.to] }
       time = seed.arrival_time(front.time, price, bump) else fail :time_overflow(front.seed)
-      fronts.send(Arrival { time, seed: front.seed, cell: crossing.to, from: front.cell }, atlas)
+      race.send(Arrival { time, seed: front.seed, cell: crossing.to, from: front.cell })
     }
   }
 
-  atlas
+  race.atlas
 }
 
 fn check_noise(noise: [F64], cell_count: Size, is_needed: Bool) fails GrowthError {

@@ -75,3 +75,7 @@ internal fn Network.crossing(self, from: Size, exit: Size) -> Crossing {
   link = @tables.adjacency.out_edges(from)[exit]
   Crossing { from, to, link, length: @tables.lengths[link] }
 }
+
+pub spec fn Network.is_linked(self, from: Int, to: Int) -> Bool {
+  0 <= from < @cell_count and any exit in 0..@exit_count(from) { @crossing(from, exit).to == to }
+}

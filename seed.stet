@@ -40,9 +40,11 @@ GrowthError is Shown {
 
 // Returns when a front that sets out at `time` ends a crossing, or none if an Int can't hold that.
 internal fn Seed.arrival_time(self, time: Int, cost: Cost, noise: F64) -> Int? {
+  claim if result is some(end) { end >= time + cost * @pace }
+
   ticks = try cost.checked_mul(@pace)
 
   // Only the delay goes through a float, so a smooth seed's times are exact however large they are.
-  delay = try (@roughness * noise * F64(ticks)).round().to_int()
+  delay: Cost = try (@roughness * noise * F64(ticks)).round().to_int()
   time.checked_add(try ticks.checked_add(delay))
 }

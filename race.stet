@@ -1,0 +1,77 @@
+// A map that's partly claimed, and the fronts that are still on their way.
+//
+// A cell can have several fronts, since the first one's region may be full by the time that it
+// arrives. But most can be seen to be hopeless as they set out, and leaving those out of the queue
+// saves more than half of the time that growing takes.
+
+import ./atlas { Arrival, Atlas, Origin }
+import ./network { Network }
+
+// The earliest front that has set out for a cell.
+data Leader { time: Int, seed: Size }
+
+pub type Race {
+  pub readonly atlas: Atlas,
+  pub readonly queue: Heap<Arrival>,
+  leaders: List<Leader?>,
+}
+  claim @leaders.size == @atlas.network.cell_count
+  claim is_heap(@queue.items(), comes_before)
+  claim every front in @queue.items() { @atlas.adjoins(front) and is_still_to_come(front, @atlas) }
+
+pub fn Race.new(network: Network, origins: [Origin]) -> Race {
+  claim identical(result.atlas.network, network) and result.atlas.origins == origins
+  claim result.atlas.history.is_empty() and result.queue.size == 0
+
+  Race {
+    atlas: Atlas.blank(network, origins),
+    queue: Heap(),
+    leaders: List.filled(network.cell_count, none),
+  }
+}
+
+pub fn Race.send(edit self, front: Arrival) {
+  proved require @atlas.adjoins(front) and is_still_to_come(front, @atlas)
+  claim identical(@atlas, old @atlas)
+
+  if @leaders[front.cell] is some(leader) and leader.time < front.time {
+    // The leader can only miss the cell by being beaten to it, or by running out of room.
+    if leader.seed == front.seed or not @atlas.has_limit(leader.seed) { return }
+  } else {
+    @leaders[front.cell] = Leader { time: front.time, seed: front.seed }
+  }
+
+  @queue.push(front, comes_before)
+}
+
+// Lets the next front arrive, and returns it if it claimed its cell.
+pub fn Race.advance(edit self) -> Arrival? {
+  claim identical(@atlas.network, old @atlas.network) and @atlas.origins == old @atlas.origins
+  claim if result is some(front) {
+    @atlas.history == old @atlas.history + [front]
+      and is_still_to_come(front, @atlas)
+      and @atlas.arrival(front.cell) == front
+  } else {
+    identical(@atlas, old @atlas)
+  }
+
+  front = try @queue.pop(comes_before)
+  if @atlas.is_claimed(front.cell) or @atlas.is_full(front.seed) { return none }
+  @atlas.record(front)
+  front
+}
+
+// `from` is compared too, so that nothing depends on the order of the links.
+fn comes_before(a: Arrival, b: Arrival) -> Bool {
+  if a.time != b.time { return a.time < b.time }
+  (a.seed, a.cell, a.from else -1) < (b.seed, b.cell, b.from else -1)
+}
+
+// Whether `a` arrives before `b`, or at the same time and from a seed that isn't listed later.
+pub spec fn is_no_later(a: Arrival, b: Arrival) -> Bool {
+  a.time < b.time or (a.time == b.time and a.seed <= b.seed)
+}
+
+pub spec fn is_still_to_come(front: Arrival, atlas: Atlas) -> Bool {
+  every past in atlas.history { is_no_later(past, front) }
+}
