@@ -115,6 +115,9 @@ pub fn Atlas.is_claimed(self, cell: Size) -> Bool {
 internal fn Atlas.has_limit(self, seed: Size) -> Bool { @origins[seed].max_cells is not none }
 
 internal fn Atlas.is_full(self, seed: Size) -> Bool {
+  require seed < @origins.size
+  claim never panics
+
   @origins[seed].max_cells is some(limit) and @sizes[seed] >= limit
 }
 

@@ -18,6 +18,12 @@ pub type Race {
   claim @leaders.size == @atlas.network.cell_count
   claim is_heap(@queue.items(), comes_before)
   claim every front in @queue.items() { @atlas.adjoins(front) and is_still_to_come(front, @atlas) }
+  claim every cell, entry in @leaders {
+    if entry is some(leader) {
+      leader.seed < @atlas.origins.size
+        and @accounts_for(Arrival { time: leader.time, seed: leader.seed, cell, from: none })
+    }
+  }
 
 pub fn Race.new(network: Network, origins: [Origin]) -> Race {
   claim identical(result.atlas.network, network) and result.atlas.origins == origins
@@ -33,6 +39,12 @@ pub fn Race.new(network: Network, origins: [Origin]) -> Race {
 pub fn Race.send(edit self, front: Arrival) {
   proved require @atlas.adjoins(front) and is_still_to_come(front, @atlas)
   claim identical(@atlas, old @atlas)
+  claim @accounts_for(front)
+  claim every other: Arrival {
+    if (old self).accounts_for(other) { @accounts_for(other) }
+  }
+
+  claim every other in @queue.items() { other == front or (old @queue).items().has(other) }
 
   if @leaders[front.cell] is some(leader) and leader.time < front.time {
     // The leader can only miss the cell by being beaten to it, or by running out of room.
@@ -55,6 +67,14 @@ pub fn Race.advance(edit self) -> Arrival? {
     identical(@atlas, old @atlas)
   }
 
+  claim if result is some(front) { (old @queue).items().has(front) }
+  claim every front in @queue.items() { (old @queue).items().has(front) }
+  claim every front: Arrival {
+    if (old self).accounts_for(front) { @accounts_for(front) }
+  }
+
+  claim @queue.size == max(old @queue.size - 1, 0)
+
   front = try @queue.pop(comes_before)
   if @atlas.is_claimed(front.cell) or @atlas.is_full(front.seed) { return none }
   @atlas.record(front)
@@ -74,4 +94,29 @@ pub spec fn is_no_later(a: Arrival, b: Arrival) -> Bool {
 
 pub spec fn is_still_to_come(front: Arrival, atlas: Atlas) -> Bool {
   every past in atlas.history { is_no_later(past, front) }
+}
+
+// Whether a front has had its due: its cell went to one that arrived no later, which may be itself,
+// or its region was full by the time that it arrived.
+pub spec fn is_settled(front: Arrival, atlas: Atlas) -> Bool {
+  front.seed < atlas.origins.size
+    and front.cell < atlas.network.cell_count
+    and ((atlas.arrival(front.cell) is some(winner) and is_no_later(winner, front))
+      or (atlas.is_full(front.seed)
+        and every past in atlas.history { past.seed != front.seed or past.time <= front.time }))
+}
+
+// Whether `front` is sure to be settled once `leader` is.
+pub spec fn stands_in_for(leader: Arrival, front: Arrival, origins: [Origin]) -> Bool {
+  leader.cell == front.cell
+    and is_no_later(leader, front)
+    and leader.seed < origins.size
+    and front.seed < origins.size
+    and (leader.seed == front.seed or origins[leader.seed].max_cells is none)
+}
+
+// Whether a front will have been settled by the time that the queue is empty.
+pub spec fn Race.accounts_for(self, front: Arrival) -> Bool {
+  is_settled(front, @atlas)
+    or any leader in @queue.items() { stands_in_for(leader, front, @atlas.origins) }
 }

@@ -3,9 +3,9 @@
 
 pub module
 
-import ./atlas
-import ./growth
+import ./atlas { Origin }
 import ./network
+import ./race { Race, is_settled, is_still_to_come }
 import ./seed
 
 pub type Network = network.Network
@@ -38,5 +38,198 @@ pub fn grow<Kind: Owned>(
   cost: pure fn(Kind, Crossing) -> Cost?,
   noise: [F64] = [],
 ) -> Atlas fails GrowthError {
-  growth.grow(network, seeds, cost, noise)
+  // The atlas's own claims, that regions are connected and within limits, are about these inputs.
+  claim if succeeds {
+    identical(result.network, network) and result.origins.size == seeds.size
+  }
+
+  claim if succeeds {
+    every index, seed in seeds {
+      result.origins[index].cell == seed.cell and result.origins[index].max_cells == seed.max_cells
+    }
+  }
+
+  // Every cell was claimed by a front that really set out, at the time that it was due.
+  claim if succeeds {
+    every arrival in result.history { is_genuine(arrival, result, seeds, cost, noise) }
+  }
+
+  // No front was passed over, whether from a seed or from a claimed cell.
+  claim if succeeds {
+    every index in 0..seeds.size { is_settled(sprout(seeds, index), result) }
+  }
+
+  claim if succeeds {
+    every arrival in result.history {
+      every exit in 0..network.exit_count(arrival.cell) {
+        if onward(arrival, network.crossing(arrival.cell, exit), seeds, cost, noise)
+            is some(front) {
+          is_settled(front, result)
+        }
+      }
+    }
+  }
+
+  // A seed that's overtaken before its start time never grows.
+  claim if succeeds {
+    every index, seed in seeds {
+      if result.arrival(seed.cell) is some(first) and first.time < seed.start {
+        result.sizes[index] == 0
+      }
+    }
+  }
+
+  // No region has a cell before its start time.
+  claim if succeeds {
+    every arrival in result.history { arrival.time >= seeds[arrival.seed].start }
+  }
+
+  check_noise(noise, network.cell_count, is_needed: seeds.any(seed => seed.roughness > 0.0))
+  if seeds.find_where(seed => not 0 <= seed.cell < network.cell_count) is some(index) {
+    fail :no_such_cell(index)
+  }
+
+  origins = seeds.map(seed => Origin { cell: seed.cell, max_cells: seed.max_cells })
+  var race = Race.new(network, origins)
+  for index, seed in seeds {
+    invariant identical(race.atlas.network, network) and race.atlas.origins == origins
+    invariant race.atlas.history.is_empty()
+    invariant every sent in 0..index { race.accounts_for(sprout(seeds, sent)) }
+    invariant every front in race.queue.items() {
+      is_genuine(front, race.atlas, seeds, cost, noise)
+    }
+
+    race.send(Arrival { time: seed.start, seed: index, cell: seed.cell, from: none })
+  }
+
+  while not race.queue.is_empty() {
+    invariant identical(race.atlas.network, network) and race.atlas.origins == origins
+    invariant every index in 0..seeds.size { race.accounts_for(sprout(seeds, index)) }
+    invariant every front in race.queue.items() {
+      is_genuine(front, race.atlas, seeds, cost, noise)
+    }
+
+    invariant every arrival in race.atlas.history {
+      is_genuine(arrival, race.atlas, seeds, cost, noise)
+    }
+
+    invariant every arrival in race.atlas.history {
+      has_spread(race, arrival, network.exit_count(arrival.cell), seeds, cost, noise)
+    }
+
+    if race.advance() is some(arrival) { spread(edit race, arrival, seeds, cost, noise) }
+  }
+
+  race.atlas
+}
+
+// Sends a front over each crossing that leads out of a cell which has just been claimed.
+fn spread<Kind: Owned>(
+  edit race: Race,
+  arrival: Arrival,
+  seeds: [Seed<Kind>],
+  cost: pure fn(Kind, Crossing) -> Cost?,
+  noise: [F64],
+) fails GrowthError {
+  proved require race.atlas.origins.size == seeds.size
+    and arrival.cell < race.atlas.network.cell_count
+  proved require race.atlas.arrival(arrival.cell) == arrival
+    and is_still_to_come(arrival, race.atlas)
+  claim identical(race.atlas, old race.atlas)
+  claim every front: Arrival {
+    if (old race).accounts_for(front) { race.accounts_for(front) }
+  }
+
+  claim every front in race.queue.items() {
+    (old race).queue.items().has(front) or is_genuine(front, race.atlas, seeds, cost, noise)
+  }
+
+  claim if succeeds {
+    has_spread(race, arrival, race.atlas.network.exit_count(arrival.cell), seeds, cost, noise)
+  }
+
+  if race.atlas.is_full(arrival.seed) { return }
+  seed = seeds[arrival.seed]
+  for exit in 0..race.atlas.network.exit_count(arrival.cell) {
+    invariant identical(race.atlas, old race.atlas)
+    invariant every front: Arrival {
+      if (old race).accounts_for(front) { race.accounts_for(front) }
+    }
+
+    invariant every front in race.queue.items() {
+      (old race).queue.items().has(front) or is_genuine(front, race.atlas, seeds, cost, noise)
+    }
+
+    invariant has_spread(race, arrival, exit, seeds, cost, noise)
+
+    crossing = race.atlas.network.crossing(arrival.cell, exit)
+    if race.atlas.is_claimed(crossing.to) { continue }
+    price = cost(seed.kind, crossing) else continue
+    bump = if noise.is_empty() { 0.0 } else { noise[crossing.to] }
+    time = seed.arrival_time(arrival.time, price, bump) else fail :time_overflow(arrival.seed)
+    race.send(Arrival { time, seed: arrival.seed, cell: crossing.to, from: arrival.cell })
+  }
+}
+
+fn check_noise(noise: [F64], cell_count: Size, is_needed: Bool) fails GrowthError {
+  if noise.is_empty() and not is_needed { return }
+  if noise.size != cell_count { fail :wrong_noise_count }
+  if noise.find_where(number => not 0.0 <= number <= 1.0) is some(cell) { fail :bad_noise(cell) }
+}
+
+// The claims above are written in terms of these definitions.
+
+// The front with which a seed tries for its own cell.
+spec fn sprout<Kind: Owned>(seeds: [Seed<Kind>], index: Int) -> Arrival {
+  Arrival { time: seeds[index].start, seed: index, cell: seeds[index].cell, from: none }
+}
+
+// The front that follows an arrival over a crossing, or none at a barrier.
+spec fn onward<Kind: Owned>(
+  arrival: Arrival,
+  crossing: Crossing,
+  seeds: [Seed<Kind>],
+  cost: fn(Kind, Crossing) -> Cost?,
+  noise: [F64],
+) -> Arrival? {
+  seed = try seeds.get(arrival.seed)
+  price = try cost(seed.kind, crossing)
+  time = try seed.arrival_time(arrival.time, price, noise.get(crossing.to) else 0.0)
+  Arrival { time, seed: arrival.seed, cell: crossing.to, from: arrival.cell }
+}
+
+// Whether a front is a seed's first, or follows from the claiming of the cell that it came from.
+spec fn is_genuine<Kind: Owned>(
+  front: Arrival,
+  atlas: Atlas,
+  seeds: [Seed<Kind>],
+  cost: fn(Kind, Crossing) -> Cost?,
+  noise: [F64],
+) -> Bool {
+  from = front.from
+    else return front.seed < seeds.size
+      and front.time == seeds[front.seed].start
+      and front.cell == seeds[front.seed].cell
+  from < atlas.network.cell_count
+    and atlas.arrival(from) is some(previous)
+    and any exit in 0..atlas.network.exit_count(from) {
+      onward(previous, atlas.network.crossing(from, exit), seeds, cost, noise) == front
+    }
+}
+
+// Whether the race accounts for the fronts that leave a claimed cell by its first few exits.
+spec fn has_spread<Kind: Owned>(
+  race: Race,
+  arrival: Arrival,
+  exit_count: Int,
+  seeds: [Seed<Kind>],
+  cost: fn(Kind, Crossing) -> Cost?,
+  noise: [F64],
+) -> Bool {
+  every exit in 0..exit_count {
+    if onward(arrival, race.atlas.network.crossing(arrival.cell, exit), seeds, cost, noise)
+        is some(front) {
+      race.accounts_for(front)
+    }
+  }
 }
