@@ -88,11 +88,16 @@ internal fn Atlas.record(edit self, arrival: Arrival) {
   proved require not @is_claimed(arrival.cell) and not @is_full(arrival.seed)
   proved require every earlier in @history { earlier.time <= arrival.time }
   claim @history == old @history + [arrival]
+  claim @unclaimed_count() == (old self).unclaimed_count() - 1
   claim identical(@network, old @network) and @origins == old @origins
 
   @positions[arrival.cell] = u32(@history.size)
   @history.push(arrival)
   @sizes[arrival.seed] += 1
+}
+
+internal spec fn Atlas.unclaimed_count(self) -> Int {
+  @positions.count(position => position is none)
 }
 
 // Whether a front is at its own seed, or has come along a link from a cell of its own region.
@@ -116,6 +121,7 @@ internal fn Atlas.has_limit(self, seed: Size) -> Bool { @origins[seed].max_cells
 
 internal fn Atlas.is_full(self, seed: Size) -> Bool {
   require seed < @origins.size
+  claim result == (@origins[seed].max_cells == @sizes[seed])
   claim never panics
 
   @origins[seed].max_cells is some(limit) and @sizes[seed] >= limit
@@ -133,23 +139,35 @@ pub fn Atlas.fate(self, seed: Size) -> Fate {
 // Says who claimed a cell, when and from where. It returns none if nobody did.
 pub fn Atlas.arrival(self, cell: Size) -> Arrival? {
   require cell < @network.cell_count
+  claim if result is some(found) {
+    found.cell == cell and @history.has(found)
+  } else {
+    every past in @history { past.cell != cell }
+  }
 
   @history[try @positions[cell]]
 }
 
 pub fn Atlas.owner(self, cell: Size) -> Size? {
   require cell < @network.cell_count
+  claim result == @arrival(cell)?.seed
 
   @arrival(cell)?.seed
 }
 
 // Returns each cell's owner.
 pub fn Atlas.owners(self) -> List<Size?> {
+  claim result.size == @network.cell_count
+    and every cell, owner in result { owner == @arrival(cell)?.seed }
+
   List.filled_by(@network.cell_count, cell => @owner(cell))
 }
 
 // Returns the time at which each cell was claimed.
 pub fn Atlas.arrival_times(self) -> List<Int?> {
+  claim result.size == @network.cell_count
+    and every cell, time in result { time == @arrival(cell)?.time }
+
   List.filled_by(@network.cell_count, cell => @arrival(cell)?.time)
 }
 
@@ -162,6 +180,7 @@ pub fn Atlas.regions(self) -> List<List<Size>> {
 
 // Returns the map as it stood at a moment, including the cells that were claimed at just that time.
 pub fn Atlas.at(self, time: Int) -> Atlas {
+  claim identical(result.network, @network) and result.origins == @origins
   claim result.history == @history.filter(arrival => arrival.time <= time)
   claim every cell in 0..@network.cell_count {
     result.arrival(cell)

@@ -33,6 +33,23 @@ type Tables { adjacency: graph.Network, lengths: List<u32>, is_rim: List<Bool> }
 
 // `rim` lists the cells on the edge of the map, which decide what counts as enclosed.
 pub fn Network.new(cell_count: Size, links: [Link], rim: [Int] = []) -> Network fails NetworkError {
+  // Two cells are linked exactly if the caller linked them.
+  claim if succeeds { result.cell_count == cell_count }
+  claim if succeeds {
+    every link in links {
+      result.is_linked(link.a, link.b) and result.is_linked(link.b, link.a)
+    }
+  }
+
+  claim if succeeds {
+    every from in 0..cell_count {
+      every exit in 0..result.exit_count(from) {
+        result.crossing(from, exit).link < links.size
+          and follows(result.crossing(from, exit), links[result.crossing(from, exit).link])
+      }
+    }
+  }
+
   if links.find_where(link => not (0 <= link.a < cell_count and 0 <= link.b < cell_count))
       is some(at) {
     fail :bad_link(at)
@@ -78,4 +95,10 @@ internal fn Network.crossing(self, from: Size, exit: Size) -> Crossing {
 
 pub spec fn Network.is_linked(self, from: Int, to: Int) -> Bool {
   0 <= from < @cell_count and any exit in 0..@exit_count(from) { @crossing(from, exit).to == to }
+}
+
+spec fn follows(crossing: Crossing, link: Link) -> Bool {
+  crossing.length == link.length
+    and ((crossing.from == link.a and crossing.to == link.b)
+      or (crossing.from == link.b and crossing.to == link.a))
 }

@@ -73,6 +73,7 @@ pub fn Race.advance(edit self) -> Arrival? {
     if (old self).accounts_for(front) { @accounts_for(front) }
   }
 
+  claim if result is not none { @atlas.unclaimed_count() < (old @atlas).unclaimed_count() }
   claim @queue.size == max(old @queue.size - 1, 0)
 
   front = try @queue.pop(comes_before)

@@ -41,6 +41,9 @@ GrowthError is Shown {
 // Returns when a front that sets out at `time` ends a crossing, or none if an Int can't hold that.
 internal fn Seed.arrival_time(self, time: Int, cost: Cost, noise: F64) -> Int? {
   claim if result is some(end) { end >= time + cost * @pace }
+  claim if result is some(end) and (@roughness == 0.0 or noise == 0.0) {
+    end == time + cost * @pace
+  }
 
   ticks = try cost.checked_mul(@pace)
 

@@ -84,6 +84,8 @@ pub fn grow<Kind: Owned>(
     every arrival in result.history { arrival.time >= seeds[arrival.seed].start }
   }
 
+  claim terminates
+
   check_noise(noise, network.cell_count, is_needed: seeds.any(seed => seed.roughness > 0.0))
   if seeds.find_where(seed => not 0 <= seed.cell < network.cell_count) is some(index) {
     fail :no_such_cell(index)
@@ -103,6 +105,7 @@ pub fn grow<Kind: Owned>(
   }
 
   while not race.queue.is_empty() {
+    decreases (race.atlas.unclaimed_count(), race.queue.size)
     invariant identical(race.atlas.network, network) and race.atlas.origins == origins
     invariant every index in 0..seeds.size { race.accounts_for(sprout(seeds, index)) }
     invariant every front in race.queue.items() {
