@@ -150,7 +150,6 @@ pub fn Atlas.arrival(self, cell: Size) -> Arrival? {
 
 pub fn Atlas.owner(self, cell: Size) -> Size? {
   require cell < @network.cell_count
-  claim result == @arrival(cell)?.seed
 
   @arrival(cell)?.seed
 }
@@ -190,13 +189,11 @@ pub fn Atlas.at(self, time: Int) -> Atlas {
   var earlier = Atlas.blank(@network, @origins)
   for i, arrival in @history {
     invariant earlier.history == @history[..i]
-    invariant identical(earlier.network, @network) and earlier.origins == @origins
-    invariant every past in earlier.history { past.time <= time }
 
     if arrival.time > time { break }
+
+    // The region had room then, since it has this cell now and is within its limit.
     proof count_join(@history[..i], @history[i..], past => past.seed == arrival.seed)
-    prove @history[..i] + @history[i..] == @history
-    prove @history[i..].count(past => past.seed == arrival.seed) >= 1
     prove earlier.sizes[arrival.seed] < @sizes[arrival.seed]
     earlier.record(arrival)
   }

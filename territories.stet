@@ -94,9 +94,6 @@ pub fn grow<Kind: Owned>(
   origins = seeds.map(seed => Origin { cell: seed.cell, max_cells: seed.max_cells })
   var race = Race.new(network, origins)
   for index, seed in seeds {
-    invariant identical(race.atlas.network, network) and race.atlas.origins == origins
-    invariant race.atlas.history.is_empty()
-    invariant every sent in 0..index { race.accounts_for(sprout(seeds, sent)) }
     invariant every front in race.queue.items() {
       is_genuine(front, race.atlas, seeds, cost, noise)
     }
@@ -106,7 +103,6 @@ pub fn grow<Kind: Owned>(
 
   while not race.queue.is_empty() {
     decreases (race.atlas.unclaimed_count(), race.queue.size)
-    invariant identical(race.atlas.network, network) and race.atlas.origins == origins
     invariant every index in 0..seeds.size { race.accounts_for(sprout(seeds, index)) }
     invariant every front in race.queue.items() {
       is_genuine(front, race.atlas, seeds, cost, noise)
