@@ -206,9 +206,10 @@ spec fn is_genuine<Kind: Owned>(
   noise: [F64],
 ) -> Bool {
   from = front.from
-    else return front.seed < seeds.size
-      and front.time == seeds[front.seed].start
-      and front.cell == seeds[front.seed].cell
+    else return seeds.get(front.seed) is some(seed)
+      and front.time == seed.start
+      and front.cell == seed.cell
+
   from < atlas.network.cell_count
     and atlas.arrival(from) is some(previous)
     and any exit in 0..atlas.network.exit_count(from) {
