@@ -5,6 +5,11 @@ part of atlas
 // b's.
 pub data Border { a: Size, b: Size, crossings: List<Crossing> }
 
+// Other packages can't print a record that holds a list, unless it has a line like this.
+Border is Shown {
+  fn text(self) -> Text { "Border \{ a: {@a}, b: {@b}, crossings: {@crossings} }" }
+}
+
 // Returns a border for each pair of regions that a link joins, even one that's a barrier to both.
 // They're in order of `a` and then `b`.
 pub fn Atlas.borders(self) -> List<Border> {

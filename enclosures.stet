@@ -5,6 +5,11 @@ part of atlas
 // are in ascending order.
 pub data Pocket { cells: List<Size>, neighbors: List<Size> }
 
+// Other packages can't print a record that holds a list, unless it has a line like this.
+Pocket is Shown {
+  fn text(self) -> Text { "Pocket \{ cells: {@cells}, neighbors: {@neighbors} }" }
+}
+
 // Returns each stretch of unclaimed cells that regions have cut off from the rim, in order of its
 // lowest cell. Barriers play no part, so a lake that no grower can enter is a pocket too.
 pub fn Atlas.pockets(self) -> List<Pocket> {

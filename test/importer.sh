@@ -1,0 +1,54 @@
+#!/bin/sh
+# Uses the package from a project that has added it, where less is allowed than in this one.
+set -eu
+
+package=$PWD
+project=$(mktemp -d)
+trap 'rm -rf "$project"' EXIT
+cd "$project"
+stet new . tool empty > /dev/null
+stet add "$package" local/territories > /dev/null
+
+# Runs the program on standard input. It has to print what the comments on its print lines say.
+run_example() {
+  cat > src/main.stet
+  sed -n 's|^ *Console\.print(.*) *// ||p' src/main.stet > expected
+  test -s expected
+  stet run > printed
+  diff expected printed
+}
+
+sed -n '/^```stet$/,/^```$/{/^```/!p;}' "$package/README.md" | run_example
+
+run_example <<'END'
+import local/territories { Cost, Crossing, Link, Network, Seed, grow }
+
+data Crystal { angle: F64 }
+
+fn cost(crystal: Crystal, step: Crossing) -> Cost? {
+  try (F64(step.length) * (2.0 + crystal.angle.cos())).to_int(low: 0)
+}
+
+fn main() {
+  links = [Link { a: 0, b: 1, length: 7 }, Link { a: 1, b: 2 }]
+  seeds = [0, 1].map(cell => Seed { cell, kind: Crystal { angle: 0.0 }, max_cells: 1 })
+  atlas = grow(Network.new(3, links, rim: [0]), seeds, (crystal, step) => cost(crystal, step))
+
+  Console.print("{links[0]}")  // Link { a: 0, b: 1, length: 7 }
+  Console.print("{seeds[0]}")  // Seed { cell: 0, kind: Crystal { angle: 0 }, pace: 1, start: 0, max_cells: some(1), roughness: 0 }
+  Console.print("{atlas.history[..1]}")  // [Arrival { time: 0, seed: 0, cell: 0, from: none }]
+  Console.print("{atlas.borders()}")  // [Border { a: 0, b: 1, crossings: [Crossing { from: 0, to: 1, link: 0, length: 7 }] }]
+  Console.print("{atlas.pockets()}")  // [Pocket { cells: [2], neighbors: [1] }]
+  Console.print("{atlas.enclaves()}")  // [Enclave { seed: 1, host: 0 }]
+  _ = Network.new(1, links) catch problem {
+    Console.print("{problem}")  // link 0 names a cell that isn't in the network
+  }
+
+  _ = grow(Network.new(1, []), seeds, (_, _) => 1) catch problem {
+    Console.print("{problem}")  // seed 1 is on a cell that isn't in the network
+  }
+}
+END
+
+# An importer proves the claims of `grow` again, for its own kinds and costs.
+stet prove
