@@ -1,6 +1,7 @@
-import territories { Border, Crossing, Seed, grow }
+import territories { Atlas, Border, Crossing, Network, Seed, grow }
+import ./layouts { Layout, mesh, settled }
 import ./pictures { Kind, one_tick, row }
-import ./worlds { World, busy_world, grown }
+import ./worlds { World, busy_world, grown, layout_of }
 
 test "regions share a border only once they've met" {
   seeds = [5, 0].map(cell => Seed { cell, kind: Kind.walker })
@@ -10,16 +11,22 @@ test "regions share a border only once they've met" {
   expect atlas.at(1).borders().is_empty()
 }
 
-fn expect_modeled_borders(world: World) {
-  atlas = grown(world)
+test "regions that meet at a corner share a border if there are diagonals" {
+  seeds = [0, 3].map(cell => Seed { cell, kind: Kind.walker, max_cells: 1 })
+  expect grow(Network.square_grid(2, 2), seeds, one_tick).borders().is_empty()
+  expect grow(Network.square_grid(2, 2, diagonals: true), seeds, one_tick).borders()
+    == [Border { a: 0, b: 1, crossings: [Crossing { from: 0, to: 3, link: 2, length: 141 }] }]
+}
+
+fn expect_modeled_borders(layout: Layout, atlas: Atlas) {
   var expected = List<Border>()
-  for a in 0..world.plants.size {
-    for b in a + 1..world.plants.size {
+  for a in 0..atlas.sizes.size {
+    for b in a + 1..atlas.sizes.size {
       var crossings = List<Crossing>()
-      for link, road in world.roads {
+      for link, road in layout.links {
         for (from, to) in [(road.a, road.b), (road.b, road.a)] {
           if atlas.owner(from) == a and atlas.owner(to) == b {
-            crossings.push(Crossing { from, to, link, length: 100 })
+            crossings.push(Crossing { from, to, link, length: road.length })
           }
         }
       }
@@ -33,9 +40,19 @@ fn expect_modeled_borders(world: World) {
 }
 
 test "each link between two regions is in their border, once" (world: World) {
-  expect_modeled_borders(world)
+  expect_modeled_borders(layout_of(world), grown(world))
 }
 
 test "borders agree with the model in busy worlds" {
-  for number in 0..1000 { expect_modeled_borders(busy_world(number)) }
+  for number in 0..1000 {
+    world = busy_world(number)
+    expect_modeled_borders(layout_of(world), grown(world))
+  }
+}
+
+test "borders agree with the model on meshes" {
+  for number in 0..200 {
+    layout = mesh(number)
+    expect_modeled_borders(layout, settled(layout, number))
+  }
 }

@@ -1,6 +1,7 @@
 import territories { Atlas, Enclave, Network, Pocket, Seed, grow }
+import ./layouts { Layout, mesh, settled }
 import ./pictures { Kind, painted }
-import ./worlds { World, busy_world, cell_count, grown }
+import ./worlds { World, busy_world, grown, layout_of }
 
 test "a pocket can be inside one region, or between several" {
   atlas = painted([
@@ -23,6 +24,15 @@ test "a pocket can close and later fill" {
   for time in [2, 51] { expect atlas.at(time).pockets().is_empty() }
 }
 
+test "a diagonal link is a way out of a pocket" {
+  seeds = [Seed { cell: 1, kind: Kind.walker }]
+  for diagonals in [false, true] {
+    network = Network.square_grid(3, 3, diagonals)
+    atlas = grow(network, seeds, (_, step) => if step.to is 0 | 4 { none } else { 1 })
+    expect atlas.pockets().is_empty() == diagonals
+  }
+}
+
 test "an enclave's host is the innermost region around it, even across unclaimed cells" {
   atlas = painted([
     "aaaaaaaaaaaa",
@@ -39,67 +49,86 @@ test "an enclave's host is the innermost region around it, even across unclaimed
 }
 
 // Returns the cells that can be reached from `first` without leaving the open ones.
-fn reachable(world: World, first: Size, is_open: fn(Size) -> Bool) -> List<Size> {
-  var reached: List<Size> = [first]
-  for _ in 0..cell_count {
-    for road in world.roads {
-      if reached.has(road.a) and is_open(road.b) { reached.push_unique(road.b) }
-      if reached.has(road.b) and is_open(road.a) { reached.push_unique(road.a) }
+fn reachable(layout: Layout, first: Size, is_open: fn(Size) -> Bool) -> Set<Size> {
+  var reached = Set.of([first])
+  loop {
+    size = reached.size
+    for link in layout.links {
+      if reached.has(link.a) and is_open(link.b) { reached.add(link.b) }
+      if reached.has(link.b) and is_open(link.a) { reached.add(link.a) }
     }
-  }
 
-  reached.sorted()
+    if reached.size == size { return reached }
+  }
 }
 
-fn modeled_pockets(world: World, atlas: Atlas) -> List<Pocket> {
+fn modeled_pockets(layout: Layout, atlas: Atlas) -> List<Pocket> {
   var pockets = List<Pocket>()
-  for first in 0..cell_count {
+  for first in 0..layout.cell_count {
     if atlas.owner(first) is not none { continue }
-    cells = reachable(world, first, cell => atlas.owner(cell) is none)
+    cells = reachable(layout, first, cell => atlas.owner(cell) is none)
     var neighbors = List<Size>()
-    for road in world.roads {
-      if cells.has(road.a) and atlas.owner(road.b) is some(seed) { neighbors.push_unique(seed) }
-      if cells.has(road.b) and atlas.owner(road.a) is some(seed) { neighbors.push_unique(seed) }
+    for link in layout.links {
+      if cells.has(link.a) and atlas.owner(link.b) is some(seed) { neighbors.push_unique(seed) }
+      if cells.has(link.b) and atlas.owner(link.a) is some(seed) { neighbors.push_unique(seed) }
     }
 
-    if neighbors.size > 0 and world.rim.all(cell => not cells.has(cell)) {
-      pockets.push_unique(Pocket { cells, neighbors: neighbors.sorted() })
+    if neighbors.size > 0 and layout.rim.all(cell => not cells.has(cell)) {
+      pockets.push_unique(Pocket { cells: cells.keys().sorted(), neighbors: neighbors.sorted() })
     }
   }
 
   pockets
 }
 
-fn surrounds(world: World, atlas: Atlas, host: Size, seed: Size) -> Bool {
-  home = world.plants[seed].cell
-  if host == seed or atlas.owner(home) != seed { return false }
-  with_host = reachable(world, home, _ => true)
-  without_host = reachable(world, home, cell => atlas.owner(cell) != host)
-  world.rim.any(cell => with_host.has(cell)) and world.rim.all(cell => not without_host.has(cell))
+fn surrounds(layout: Layout, atlas: Atlas, host: Size, seed: Size) -> Bool {
+  home = atlas.history.first_where(past => past.seed == seed)?.cell else return false
+  if host == seed { return false }
+  with_host = reachable(layout, home, _ => true)
+  without_host = reachable(layout, home, cell => atlas.owner(cell) != host)
+  layout.rim.any(cell => with_host.has(cell)) and layout.rim.all(cell => not without_host.has(cell))
 }
 
-fn modeled_enclaves(world: World, atlas: Atlas) -> List<Enclave> {
-  seeds = List.filled_by(world.plants.size, seed => seed)
+fn modeled_enclaves(layout: Layout, atlas: Atlas) -> List<Enclave> {
+  seeds = List.filled_by(atlas.sizes.size, seed => seed)
   seeds.filter_map(seed => {
-    hosts = seeds.filter(host => surrounds(world, atlas, host, seed))
+    hosts = seeds.filter(host => surrounds(layout, atlas, host, seed))
     host = try hosts.first_where(inner => {
-      hosts.all(outer => outer == inner or surrounds(world, atlas, outer, inner))
+      hosts.all(outer => outer == inner or surrounds(layout, atlas, outer, inner))
     })
 
     Enclave { seed, host }
   })
 }
 
-fn expect_modeled_enclosures(world: World) {
+fn expect_modeled_enclosures(layout: Layout, atlas: Atlas) {
+  expect atlas.pockets() == modeled_pockets(layout, atlas)
+  expect atlas.enclaves() == modeled_enclaves(layout, atlas)
+}
+
+fn expect_modeled_moments(world: World) {
   for time in [0, 2, 4, Int.max_value()] {
-    atlas = grown(world).at(time)
-    expect atlas.pockets() == modeled_pockets(world, atlas)
-    expect atlas.enclaves() == modeled_enclaves(world, atlas)
+    expect_modeled_enclosures(layout_of(world), grown(world).at(time))
   }
 }
 
-test "enclosures agree with the model" (world: World) { expect_modeled_enclosures(world) }
+test "enclosures agree with the model" (world: World) { expect_modeled_moments(world) }
 
 test "enclosures agree with the model in busy worlds" {
-  for number in 0..1000 { expect_modeled_enclosures(busy_world(number)) }
+  for number in 0..1000 { expect_modeled_moments(busy_world(number)) }
+}
+
+test "enclosures agree with the model on meshes" {
+  var pocket_count = 0, enclave_count = 0
+  for number in 0..100 {
+    layout = mesh(number)
+    atlas = settled(layout, number)
+    expect_modeled_enclosures(layout, atlas.at(500))
+    expect_modeled_enclosures(layout, atlas)
+    pocket_count += atlas.pockets().size
+    enclave_count += atlas.enclaves().size
+  }
+
+  // The meshes have to give the models something to find.
+  expect pocket_count > 100 and enclave_count > 50
 }

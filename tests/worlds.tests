@@ -1,6 +1,7 @@
 // Small generated worlds, and a slow model of growth that's written from the spec's words.
 import random
-import territories { Arrival, Atlas, Link, Network, Seed, grow }
+import territories { Arrival, Atlas, Link, Seed, grow }
+import ./layouts { Layout, network_of }
 
 // With so few cells and such small numbers, ties and shared cells are common.
 pub const cell_count = 8
@@ -8,7 +9,7 @@ pub type Cell = Int where 0 <= it < cell_count
 pub type Small = Int where 0 <= it <= 3
 
 // A road has a cost in each direction for each of two kinds, where none is a barrier.
-pub data Road { a: Cell, b: Cell, forward: [Small?; 2], back: [Small?; 2] }
+pub data Road { a: Cell, b: Cell, length: u32, forward: [Small?; 2], back: [Small?; 2] }
 
 pub data Plant {
   cell: Cell,
@@ -29,9 +30,15 @@ pub data World {
   noise: [Quarters; cell_count],
 }
 
+pub fn layout_of(world: World) -> Layout {
+  Layout {
+    cell_count,
+    links: world.roads.map(road => Link { a: road.a, b: road.b, length: road.length }),
+    rim: world.rim.map(cell => Int(cell)),
+  }
+}
+
 pub fn grown(world: World) -> Atlas {
-  links = world.roads.map(road => Link { a: road.a, b: road.b })
-  network = Network.new(cell_count, links, world.rim.map(cell => Int(cell)))
   seeds = world.plants.map(plant => Seed {
     cell: plant.cell,
     kind: Int(plant.kind),
@@ -42,7 +49,7 @@ pub fn grown(world: World) -> Atlas {
   })
 
   grow(
-    network,
+    network_of(layout_of(world)),
     seeds,
     (kind, step) => {
       road = world.roads[step.link]
@@ -97,6 +104,7 @@ pub fn busy_world(number: Int) -> World {
     world.roads.push(Road {
       a: rng.below(cell_count),
       b: rng.below(cell_count),
+      length: u32(rng.below(200)),
       forward: [small_or_none(edit rng), small_or_none(edit rng)],
       back: [small_or_none(edit rng), small_or_none(edit rng)],
     })
