@@ -154,6 +154,11 @@ pub fn Atlas.owner(self, cell: Size) -> Size? {
   @arrival(cell)?.seed
 }
 
+// The same as `owner`, but it's none for a number that isn't a cell.
+spec fn Atlas.holder(self, cell: Int) -> Size? {
+  if 0 <= cell < @network.cell_count { @owner(cell) } else { none }
+}
+
 // Returns each cell's owner.
 pub fn Atlas.owners(self) -> List<Size?> {
   claim result.size == @network.cell_count

@@ -97,6 +97,29 @@ pub spec fn Network.is_linked(self, from: Int, to: Int) -> Bool {
   0 <= from < @cell_count and any exit in 0..@exit_count(from) { @crossing(from, exit).to == to }
 }
 
+// Every step that leads out of a cell whose number is below `end`, in order of those cells.
+pub spec fn Network.crossings_below(self, end: Int) -> [Crossing] {
+  claim if end <= @cell_count {
+    every from in 0..end {
+      every exit in 0..@exit_count(from) { result.has(@crossing(from, exit)) }
+    }
+  }
+
+  if not 0 < end <= @cell_count { return [] }
+  @crossings_below(end - 1) + @first_crossings(end - 1, @exit_count(end - 1))
+}
+
+// The steps that leave a cell by its first few exits.
+pub spec fn Network.first_crossings(self, from: Int, count: Int) -> [Crossing] {
+  claim every step in result { step.from == from }
+  claim if 0 <= from < @cell_count and 0 <= count <= @exit_count(from) {
+    result.size == count and every exit in 0..count { result[exit] == @crossing(from, exit) }
+  }
+
+  if not (0 <= from < @cell_count and 0 < count <= @exit_count(from)) { return [] }
+  @first_crossings(from, count - 1) + [@crossing(from, count - 1)]
+}
+
 spec fn follows(crossing: Crossing, link: Link) -> Bool {
   crossing.length == link.length
     and ((crossing.from == link.a and crossing.to == link.b)
