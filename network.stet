@@ -30,14 +30,42 @@ pub type Network { pub readonly cell_count: Size, tables: Frozen<Tables> }
 
 type Tables { adjacency: graph.Network, lengths: List<u32>, is_rim: List<Bool> }
   where lengths.size == adjacency.edge_count, is_rim.size == adjacency.graph.node_count
+  claim is_two_way(@adjacency)
+
+// Whether every edge has one that leads back. Few proofs need this, so it's opaque.
+spec fn is_two_way(adjacency: graph.Network) -> Bool {
+  opaque
+
+  every from in 0..adjacency.graph.node_count {
+    every exit in 0..adjacency.successors(from).size {
+      has_edge(adjacency, adjacency.successors(from)[exit], from, adjacency.out_edges(from)[exit])
+    }
+  }
+}
+
+spec fn has_edge(adjacency: graph.Network, from: Int, to: Int, link: Int) -> Bool {
+  0 <= from < adjacency.graph.node_count and any exit in 0..adjacency.successors(from).size {
+    adjacency.successors(from)[exit] == to and adjacency.out_edges(from)[exit] == link
+  }
+}
 
 // `rim` lists the cells on the edge of the map, which decide what counts as enclosed.
 pub fn Network.new(cell_count: Size, links: [Link], rim: [Int] = []) -> Network fails NetworkError {
-  // Two cells are linked exactly if the caller linked them.
   claim if succeeds { result.cell_count == cell_count }
+  claim if succeeds {
+    every cell in 0..cell_count { result.is_rim(cell) == rim.has(cell) }
+  }
+
+  // Each link can be crossed in both directions, and nothing else can.
   claim if succeeds {
     every link in links {
       result.is_linked(link.a, link.b) and result.is_linked(link.b, link.a)
+    }
+  }
+
+  claim if succeeds {
+    every index, link in links {
+      result.has_step(link.a, link.b, index) and result.has_step(link.b, link.a, index)
     }
   }
 
@@ -50,6 +78,13 @@ pub fn Network.new(cell_count: Size, links: [Link], rim: [Int] = []) -> Network 
     }
   }
 
+  // It only refuses what it has to.
+  claim succeeds
+    == (cell_count <= 1 << 30
+      and links.size <= 1 << 30
+      and (every link in links { 0 <= link.a < cell_count and 0 <= link.b < cell_count })
+      and (every cell in rim { 0 <= cell < cell_count }))
+
   if links.find_where(link => not (0 <= link.a < cell_count and 0 <= link.b < cell_count))
       is some(at) {
     fail :bad_link(at)
@@ -58,6 +93,19 @@ pub fn Network.new(cell_count: Size, links: [Link], rim: [Int] = []) -> Network 
   if rim.find_where(cell => not 0 <= cell < cell_count) is some(at) { fail :bad_rim(at) }
   ends = links.map(link => (link.a, link.b))
   adjacency = graph.Network.undirected(cell_count, ends) else fail :too_large
+  prove every index, link in links {
+    has_edge(adjacency, link.a, link.b, index) and has_edge(adjacency, link.b, link.a, index)
+  }
+
+  prove every from in 0..cell_count {
+    every exit in 0..adjacency.successors(from).size {
+      links.get(adjacency.out_edges(from)[exit]) is some(link)
+        and ((link.a == from and link.b == adjacency.successors(from)[exit])
+          or (link.b == from and link.a == adjacency.successors(from)[exit]))
+    }
+  }
+
+  prove is_two_way(adjacency)
 
   var is_rim = List.filled(cell_count, false)
   for cell in rim { is_rim[cell] = true }
@@ -74,6 +122,7 @@ pub fn Network.is_rim(self, cell: Size) -> Bool {
 // Returns every step that leads out of a cell.
 pub fn Network.crossings(self, from: Size) -> List<Crossing> {
   require from < @cell_count
+  claim result == @first_crossings(from, @exit_count(from))
 
   List.filled_by(@exit_count(from), exit => @crossing(from, exit))
 }
@@ -95,6 +144,18 @@ internal fn Network.crossing(self, from: Size, exit: Size) -> Crossing {
 
 pub spec fn Network.is_linked(self, from: Int, to: Int) -> Bool {
   0 <= from < @cell_count and any exit in 0..@exit_count(from) { @crossing(from, exit).to == to }
+}
+
+// Whether the link with this number leads from one cell to the other.
+pub spec fn Network.has_step(self, from: Int, to: Int, link: Int) -> Bool {
+  0 <= from < @cell_count and any exit in 0..@exit_count(from) {
+    @crossing(from, exit).to == to and @crossing(from, exit).link == link
+  }
+}
+
+pub proof fn Network.links_go_both_ways(self, from: Int, to: Int) {
+  require @is_linked(from, to)
+  claim @is_linked(to, from)
 }
 
 // Every step that leads out of a cell whose number is below `end`, in order of those cells.

@@ -1,18 +1,18 @@
 type Cell = Int where 0 <= it < 5
 
-test "each link can be crossed in both directions, and nothing else can" (
+test "each link can be crossed in both directions, once, and nothing else can" (
   ends: List<(Cell, Cell, u32)>,
 ) {
   links = ends.map(((a, b, length)) => Link { a, b, length })
   network = Network.new(5, links)
   for from in 0..5 {
-    var expected = Set<Crossing>()
+    var expected = List<Crossing>()
     for link, (a, b, length) in ends {
-      if a == from { expected.add(Crossing { from, to: b, link, length }) }
-      if b == from { expected.add(Crossing { from, to: a, link, length }) }
+      if a == from { expected.push(Crossing { from, to: b, link, length }) }
+      if b == from { expected.push(Crossing { from, to: a, link, length }) }
     }
 
-    expect Set.of(network.crossings(from)) == expected
+    expect network.crossings(from).sorted_by(crossing => crossing.link) == expected
   }
 }
 
