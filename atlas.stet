@@ -1,6 +1,6 @@
 // The result of growing: who holds each cell, and since when.
 
-part borders, enclosures
+part areas, borders, enclosures
 
 import graph
 import ./network { Crossing, Network }

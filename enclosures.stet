@@ -13,6 +13,22 @@ Pocket is Shown {
 // Returns each stretch of unclaimed cells that regions have cut off from the rim, in order of its
 // lowest cell. Barriers play no part, so a lake that no grower can enter is a pocket too.
 pub fn Atlas.pockets(self) -> List<Pocket> {
+  // No pocket is made up.
+  claim every pocket in result { @is_area(pocket) and @is_enclosed(pocket) }
+
+  // None is missed: each unclaimed cell is in an area, which is reported if it's enclosed.
+  claim every cell in 0..@network.cell_count {
+    if not @is_claimed(cell) {
+      any area: Pocket {
+        @is_area(area) and area.cells.has(cell) and (result.has(area) or not @is_enclosed(area))
+      }
+    }
+  }
+
+  // No cell is reported twice.
+  claim are_apart_and_in_order(result)
+  claim terminates
+
   @unclaimed_areas().filter(area => not area.neighbors.is_empty() and not @has_rim(area.cells))
 }
 
@@ -20,8 +36,25 @@ fn Atlas.has_rim(self, cells: [Size]) -> Bool { cells.any(cell => @network.is_ri
 
 // Divides all the unclaimed cells into connected areas, whether or not they're enclosed.
 fn Atlas.unclaimed_areas(self) -> List<Pocket> {
+  claim every area in result { @is_area(area) }
+  claim every cell in 0..@network.cell_count {
+    @is_claimed(cell) or any area in result { area.cells.has(cell) }
+  }
+
+  claim are_apart_and_in_order(result)
+  claim terminates
+
   var areas = List<Pocket>(), is_seen = List.filled(@network.cell_count, false)
   for first in 0..@network.cell_count {
+    invariant @marks_whole_areas(is_seen)
+    invariant every cell in 0..first { is_seen[cell] or @is_claimed(cell) }
+    invariant every cell in 0..@network.cell_count {
+      is_seen[cell] == any area in areas { area.cells.has(cell) }
+    }
+
+    invariant every area in areas { @is_area(area) and area.cells[0] < first }
+    invariant are_apart_and_in_order(areas)
+
     if not is_seen[first] and not @is_claimed(first) { areas.push(@flood(first, edit is_seen)) }
   }
 
@@ -29,11 +62,52 @@ fn Atlas.unclaimed_areas(self) -> List<Pocket> {
 }
 
 fn Atlas.flood(self, first: Size, edit is_seen: [Bool]) -> Pocket {
+  proved require @marks_whole_areas(is_seen)
+  proved require @is_unclaimed(first) and not is_seen[first]
+  claim @is_area(result) and result.cells.has(first)
+  claim @marks_whole_areas(is_seen)
+  claim every cell in result.cells { not (old is_seen)[cell] }
+  claim every cell, is_marked in is_seen {
+    is_marked == ((old is_seen)[cell] or result.cells.has(cell))
+  }
+
+  claim terminates
+
   var cells = List<Size>(), neighbors = Set<Size>(), to_visit: List<Size> = [first]
   is_seen[first] = true
   while to_visit.pop() is some(cell) {
+    decreases is_seen.count(is_marked => not is_marked) + to_visit.size
+    invariant @has_marked(cells + to_visit, old is_seen, is_seen)
+    invariant if cells.is_empty() { to_visit == [first] } else { cells[0] == first }
+    invariant @is_route(cells)
+    invariant cells.is_empty() or every next in to_visit {
+      any done in cells { @network.is_linked(done, next) }
+    }
+
+    invariant every done in cells {
+      @has_looked(done, @network.exit_count(done), is_seen, neighbors)
+    }
+
+    invariant every seed in neighbors { @touches(seed, cells) }
+
+    spec seen_before = is_seen
+    spec neighbors_before = neighbors
+    spec work = is_seen.count(is_marked => not is_marked) + to_visit.size
     cells.push(cell)
     for exit in 0..@network.exit_count(cell) {
+      invariant is_seen.count(is_marked => not is_marked) + to_visit.size == work
+      invariant @has_marked(cells + to_visit, old is_seen, is_seen)
+      invariant every next in to_visit {
+        any done in cells { @network.is_linked(done, next) }
+      }
+
+      invariant every done in cells[..cells.size - 1] {
+        @has_looked(done, @network.exit_count(done), is_seen, neighbors)
+      }
+
+      invariant @has_looked(cell, exit, is_seen, neighbors)
+      invariant every seed in neighbors { @touches(seed, cells) }
+
       next = @network.crossing(cell, exit).to
       if @owner(next) is some(seed) {
         neighbors.add(seed)
@@ -44,8 +118,36 @@ fn Atlas.flood(self, first: Size, edit is_seen: [Bool]) -> Pocket {
     }
   }
 
+  // A link can't lead into an earlier area, since that area would then have spread back along it.
+  prove every cell in cells {
+    every exit in 0..@network.exit_count(cell) {
+      not (old is_seen)[@network.crossing(cell, exit).to]
+    }
+  } by {
+    @network.links_go_both_ways(cell, @network.crossing(cell, exit).to)
+  }
+
+  spec route = cells
   cells.sort_by_int(cell => cell)
-  Pocket { cells, neighbors: neighbors.keys().sorted() }
+  area = Pocket { cells, neighbors: neighbors.keys().sorted() }
+  prove every cell in route { area.cells.has(cell) }
+  prove every cell in area.cells { route.has(cell) }
+  prove every seed in neighbors { area.neighbors.has(seed) }
+  prove every cell in 0..is_seen.size {
+    if @is_noted(cell, is_seen, neighbors) and not (old is_seen)[cell] { @is_listed(cell, area) }
+  }
+
+  prove every cell in route {
+    every exit in 0..@network.exit_count(cell) {
+      @is_listed(@network.crossing(cell, exit).to, area)
+    }
+  }
+
+  prove every cell in area.cells {
+    @has_looked(cell, @network.exit_count(cell), is_seen, neighbors)
+  }
+
+  area
 }
 
 // A region whose every way to the rim leads through the region of `host`.
