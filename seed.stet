@@ -40,6 +40,7 @@ GrowthError is Shown {
 
 // Returns when a front that sets out at `time` ends a crossing, or none if an Int can't hold that.
 internal fn Seed.arrival_time(self, time: Int, cost: Cost, noise: F64) -> Int? {
+  claim result == due_time(time, cost * @pace, @roughness, noise)
   claim if result is some(end) { end >= time + cost * @pace }
   claim if result is some(end) and (@roughness == 0.0 or noise == 0.0) {
     end == time + cost * @pace
@@ -50,4 +51,46 @@ internal fn Seed.arrival_time(self, time: Int, cost: Cost, noise: F64) -> Int? {
   // Only the delay goes through a float, so a smooth seed's times are exact however large they are.
   delay: Cost = try (@roughness * noise * F64(ticks)).round().to_int()
   time.checked_add(try ticks.checked_add(delay))
+}
+
+// When a crossing ends, by README.md's rule, if it would take `ticks` without noise. It's none if
+// an Int can't hold the crossing's end or its duration.
+internal spec fn due_time(time: Int, ticks: Int, roughness: F64, noise: F64) -> Int? {
+  opaque
+
+  claim if result is some(end) {
+    end >= time + ticks and Int.min_value() <= end <= Int.max_value()
+  }
+
+  claim if result is some(end) and (roughness == 0.0 or noise == 0.0) { end == time + ticks }
+
+  if not 0 <= ticks <= Int.max_value() { return none }
+  delay = try (roughness * noise * F64(ticks)).round().to_int()
+  if delay < 0 or ticks + delay > Int.max_value() { return none }
+  end = time + ticks + delay
+  if Int.min_value() <= end <= Int.max_value() { end } else { none }
+}
+
+// For numbers of any ordinary size, a crossing isn't refused, its delay is right to the nearest
+// tick, and no noise holds it up for longer than the roughness allows. The extra 0.01 is for the
+// rounding of floats.
+pub proof fn delay_is_accurate(time: Int, ticks: Int, roughness: F64, noise: F64) {
+  require 0 <= ticks <= 1_000_000_000, 0.0 <= roughness <= 1000.0, 0.0 <= noise <= 1.0
+  require Int.min_value() <= time <= 1 << 62
+  claim due_time(time, ticks, roughness, noise) is some(end)
+    and end - time - ticks <= 1 << 41
+    and (F64(end - time - ticks) - F64(ticks) * roughness * noise).abs() <= 0.51
+    and F64(end - time - ticks) <= F64(ticks) * roughness + 0.51
+
+  spec exact = roughness * noise * F64(ticks)
+  prove 0.0 <= exact <= 1.1e12
+  prove exact.round().to_int() is some(delay)
+    and 0 <= delay <= 1 << 41
+    and F64(delay) == exact.round()
+  prove (exact.round() - F64(ticks) * roughness * noise).abs() <= 0.51
+  prove exact.round() <= F64(ticks) * roughness + 0.51
+  prove exact.round().to_int() is some(delay)
+      and due_time(time, ticks, roughness, noise) == time + ticks + delay by {
+    unfold due_time(time, ticks, roughness, noise)
+  }
 }

@@ -6,7 +6,7 @@ pub module
 import ./atlas { Origin }
 import ./network
 import ./race { Race, is_settled, is_still_to_come }
-import ./seed
+import ./seed { due_time }
 
 pub type Network = network.Network
 pub type Link = network.Link
@@ -183,6 +183,20 @@ spec fn sprout<Kind: Owned>(seeds: [Seed<Kind>], index: Int) -> Arrival {
   Arrival { time: seeds[index].start, seed: index, cell: seeds[index].cell, from: none }
 }
 
+// What a crossing costs. It's none at a barrier, and where the caller's function would panic.
+spec fn price_of<Kind: Owned>(
+  kind: Kind,
+  crossing: Crossing,
+  cost: fn(Kind, Crossing) -> Cost?,
+) -> Int? {
+  if ask(cost, kind, crossing) returns _ { try ask(cost, kind, crossing) } else { none }
+}
+
+// A claim can only ask whether a call returns if its function has a name.
+fn ask<Kind: Owned>(cost: fn(Kind, Crossing) -> Cost?, kind: Kind, crossing: Crossing) -> Cost? {
+  cost(kind, crossing)
+}
+
 // The front that follows an arrival over a crossing, or none at a barrier.
 spec fn onward<Kind: Owned>(
   arrival: Arrival,
@@ -192,8 +206,9 @@ spec fn onward<Kind: Owned>(
   noise: [F64],
 ) -> Arrival? {
   seed = try seeds.get(arrival.seed)
-  price = try cost(seed.kind, crossing)
-  time = try seed.arrival_time(arrival.time, price, noise.get(crossing.to) else 0.0)
+  price = try price_of(seed.kind, crossing, cost)
+  time =
+    try due_time(arrival.time, price * seed.pace, seed.roughness, noise.get(crossing.to) else 0.0)
   Arrival { time, seed: arrival.seed, cell: crossing.to, from: arrival.cell }
 }
 

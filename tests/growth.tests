@@ -66,6 +66,11 @@ test "a time that's too large is refused" {
   expect grow(row(2), [Seed { ..walker(0), pace: 2 }], (_, _) => huge) fails :time_overflow(0)
 }
 
+test "a crossing that lasts longer than an Int can hold is refused, however early it starts" {
+  seeds = [Seed { ..walker(0), pace: 2, start: Int.min_value() }]
+  expect grow(row(2), seeds, (_, _) => Int.max_value()) fails :time_overflow(0)
+}
+
 test "a late seed grows from its start time" {
   atlas = grow(row(9), [walker(0), Seed { ..walker(8), start: 3 }], one_tick)
   expect draw(atlas) == "aaaaaabbb" and atlas.arrival(8)?.time == 3 and atlas.fate(1) == :has_room
