@@ -117,6 +117,11 @@ pub fn Atlas.is_claimed(self, cell: Size) -> Bool {
   @positions[cell] is not none
 }
 
+// Whether a cell is among the first `count` that were claimed.
+internal spec fn Atlas.had_claimed(self, cell: Int, count: Int) -> Bool {
+  0 <= cell < @positions.size and @positions[cell] is some(at) and at < count
+}
+
 internal fn Atlas.has_limit(self, seed: Size) -> Bool { @origins[seed].max_cells is not none }
 
 internal fn Atlas.is_full(self, seed: Size) -> Bool {

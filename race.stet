@@ -21,7 +21,13 @@ pub type Race {
   claim every cell, entry in @leaders {
     if entry is some(leader) {
       leader.seed < @atlas.origins.size
-        and @accounts_for(Arrival { time: leader.time, seed: leader.seed, cell, from: none })
+        // A leader doesn't say where it came from, so this is the last front that it could be.
+        and @accounts_for(Arrival {
+          time: leader.time,
+          seed: leader.seed,
+          cell,
+          from: @leaders.size,
+        })
     }
   }
 
@@ -38,6 +44,7 @@ pub fn Race.new(network: Network, origins: [Origin]) -> Race {
 
 pub fn Race.send(edit self, front: Arrival) {
   proved require @atlas.adjoins(front) and is_still_to_come(front, @atlas)
+  proved require has_just_set_out(front, @atlas)
   claim identical(@atlas, old @atlas)
   claim @accounts_for(front)
   claim every other: Arrival {
@@ -63,6 +70,7 @@ pub fn Race.advance(edit self) -> Arrival? {
     @atlas.history == old @atlas.history + [front]
       and is_still_to_come(front, @atlas)
       and @atlas.arrival(front.cell) == front
+      and not @atlas.had_claimed(front.cell, @atlas.history.size - 1)
   } else {
     identical(@atlas, old @atlas)
   }
@@ -93,6 +101,41 @@ pub spec fn is_no_later(a: Arrival, b: Arrival) -> Bool {
   a.time < b.time or (a.time == b.time and a.seed <= b.seed)
 }
 
+// The whole order of fronts: by time, by seed, by cell, and last by where they came from.
+pub spec fn is_ahead(a: Arrival, b: Arrival) -> Bool {
+  if a.time != b.time { return a.time < b.time }
+  if a.seed != b.seed { return a.seed < b.seed }
+  if a.cell != b.cell { return a.cell < b.cell }
+  b.from is some(later) and (a.from is not some(earlier) or earlier < later)
+}
+
+// Whether a front could have claimed its cell when `count` cells had been claimed: it had set out,
+// its cell was free, and its region had room.
+pub spec fn was_eligible(front: Arrival, atlas: Atlas, count: Int) -> Bool {
+  (front.from is not some(from) or atlas.had_claimed(from, count))
+    and not atlas.had_claimed(front.cell, count)
+    and front.seed < atlas.origins.size
+    and (not atlas.is_full(front.seed)
+      or any i in max(count, 0)..atlas.history.size { atlas.history[i].seed == front.seed })
+}
+
+// Whether no cell was claimed ahead of an eligible front by one that comes after it in the order.
+pub spec fn has_kept_its_turn(front: Arrival, atlas: Atlas) -> Bool {
+  opaque
+
+  claim if has_just_set_out(front, atlas) { result }
+
+  every count, winner in atlas.history {
+    not (was_eligible(front, atlas, count) and is_ahead(front, winner))
+  }
+}
+
+// Whether no cell has been claimed since a front set out.
+pub spec fn has_just_set_out(front: Arrival, atlas: Atlas) -> Bool {
+  atlas.history.is_empty()
+    or (front.from is some(from) and not atlas.had_claimed(from, atlas.history.size - 1))
+}
+
 pub spec fn is_still_to_come(front: Arrival, atlas: Atlas) -> Bool {
   every past in atlas.history { is_no_later(past, front) }
 }
@@ -110,14 +153,16 @@ pub spec fn is_settled(front: Arrival, atlas: Atlas) -> Bool {
 // Whether `front` is sure to be settled once `leader` is.
 pub spec fn stands_in_for(leader: Arrival, front: Arrival, origins: [Origin]) -> Bool {
   leader.cell == front.cell
-    and is_no_later(leader, front)
+    and not is_ahead(front, leader)
     and leader.seed < origins.size
     and front.seed < origins.size
     and (leader.seed == front.seed or origins[leader.seed].max_cells is none)
 }
 
-// Whether a front will have been settled by the time that the queue is empty.
+// Whether a front has kept its turn so far, and will be settled by the time that the queue is
+// empty.
 pub spec fn Race.accounts_for(self, front: Arrival) -> Bool {
-  is_settled(front, @atlas)
-    or any leader in @queue.items() { stands_in_for(leader, front, @atlas.origins) }
+  has_kept_its_turn(front, @atlas)
+    and (is_settled(front, @atlas)
+      or any leader in @queue.items() { stands_in_for(leader, front, @atlas.origins) })
 }

@@ -5,7 +5,7 @@ pub module
 
 import ./atlas { Origin }
 import ./network
-import ./race { Race, is_settled, is_still_to_come }
+import ./race { Race, has_kept_its_turn, is_settled, is_still_to_come }
 import ./seed { due_time }
 
 pub type Network = network.Network
@@ -65,6 +65,22 @@ pub fn grow<Kind: Owned>(
         if onward(arrival, network.crossing(arrival.cell, exit), seeds, cost, noise)
             is some(front) {
           is_settled(front, result)
+        }
+      }
+    }
+  }
+
+  // Cells were claimed in the stated order, down to the lowest cell in a tie within one region.
+  claim if succeeds {
+    every index in 0..seeds.size { has_kept_its_turn(sprout(seeds, index), result) }
+  }
+
+  claim if succeeds {
+    every arrival in result.history {
+      every exit in 0..network.exit_count(arrival.cell) {
+        if onward(arrival, network.crossing(arrival.cell, exit), seeds, cost, noise)
+            is some(front) {
+          has_kept_its_turn(front, result)
         }
       }
     }
@@ -134,6 +150,7 @@ fn spread<Kind: Owned>(
     and arrival.cell < race.atlas.network.cell_count
   proved require race.atlas.arrival(arrival.cell) == arrival
     and is_still_to_come(arrival, race.atlas)
+    and not race.atlas.had_claimed(arrival.cell, race.atlas.history.size - 1)
   claim identical(race.atlas, old race.atlas)
   claim every front: Arrival {
     if (old race).accounts_for(front) { race.accounts_for(front) }
