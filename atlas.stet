@@ -122,6 +122,11 @@ internal spec fn Atlas.had_claimed(self, cell: Int, count: Int) -> Bool {
   0 <= cell < @positions.size and @positions[cell] is some(at) and at < count
 }
 
+// Whether a cell is taken, or a seed has no room for it.
+internal spec fn Atlas.is_closed_to(self, seed: Size, cell: Size) -> Bool {
+  seed < @origins.size and cell < @network.cell_count and (@is_full(seed) or @is_claimed(cell))
+}
+
 internal fn Atlas.has_limit(self, seed: Size) -> Bool { @origins[seed].max_cells is not none }
 
 internal fn Atlas.is_full(self, seed: Size) -> Bool {

@@ -100,6 +100,27 @@ pub fn grow<Kind: Owned>(
     every arrival in result.history { arrival.time >= seeds[arrival.seed].start }
   }
 
+  // Bad seeds and bad noise are refused, and each refusal is for a fault that's really there.
+  claim if succeeds { is_valid(network, seeds, noise) }
+  claim if fails :no_such_cell(index) {
+    index < seeds.size and not 0 <= seeds[index].cell < network.cell_count
+  }
+
+  claim if fails :wrong_noise_count { not has_right_noise_count(network, seeds, noise) }
+  claim if fails :bad_noise(cell) { cell < noise.size and not 0.0 <= noise[cell] <= 1.0 }
+
+  // A time is only refused if real crossings lead to one that an Int can't hold.
+  claim if fails :time_overflow(index) {
+    any so_far: Atlas { ends_in_overflow(so_far, index, network, seeds, cost, noise) }
+  }
+
+  // Such a crossing is never mistaken for a barrier.
+  claim if succeeds {
+    every arrival in result.history {
+      has_no_overflow(result, arrival, network.exit_count(arrival.cell), seeds, cost, noise)
+    }
+  }
+
   claim terminates
 
   check_noise(noise, network.cell_count, is_needed: seeds.any(seed => seed.roughness > 0.0))
@@ -130,6 +151,10 @@ pub fn grow<Kind: Owned>(
 
     invariant every arrival in race.atlas.history {
       has_spread(race, arrival, network.exit_count(arrival.cell), seeds, cost, noise)
+    }
+
+    invariant every arrival in race.atlas.history {
+      has_no_overflow(race.atlas, arrival, network.exit_count(arrival.cell), seeds, cost, noise)
     }
 
     if race.advance() is some(arrival) { spread(edit race, arrival, seeds, cost, noise) }
@@ -164,6 +189,24 @@ fn spread<Kind: Owned>(
     has_spread(race, arrival, race.atlas.network.exit_count(arrival.cell), seeds, cost, noise)
   }
 
+  claim if succeeds {
+    has_no_overflow(
+      race.atlas,
+      arrival,
+      race.atlas.network.exit_count(arrival.cell),
+      seeds,
+      cost,
+      noise,
+    )
+  }
+
+  claim if fails problem {
+    problem == :time_overflow(arrival.seed)
+      and any exit in 0..race.atlas.network.exit_count(arrival.cell) {
+        overflows(arrival, race.atlas.network.crossing(arrival.cell, exit), seeds, cost, noise)
+      }
+  }
+
   if race.atlas.is_full(arrival.seed) { return }
   seed = seeds[arrival.seed]
   for exit in 0..race.atlas.network.exit_count(arrival.cell) {
@@ -177,6 +220,7 @@ fn spread<Kind: Owned>(
     }
 
     invariant has_spread(race, arrival, exit, seeds, cost, noise)
+    invariant has_no_overflow(race.atlas, arrival, exit, seeds, cost, noise)
 
     crossing = race.atlas.network.crossing(arrival.cell, exit)
     if race.atlas.is_claimed(crossing.to) { continue }
@@ -263,5 +307,67 @@ spec fn has_spread<Kind: Owned>(
         is some(front) {
       race.accounts_for(front)
     }
+  }
+}
+
+spec fn is_valid<Kind: Owned>(network: Network, seeds: [Seed<Kind>], noise: [F64]) -> Bool {
+  has_right_noise_count(network, seeds, noise)
+    and (every number in noise { 0.0 <= number <= 1.0 })
+    and every seed in seeds { 0 <= seed.cell < network.cell_count }
+}
+
+spec fn has_right_noise_count<Kind: Owned>(
+  network: Network,
+  seeds: [Seed<Kind>],
+  noise: [F64],
+) -> Bool {
+  noise.size == network.cell_count
+    or (noise.size == 0 and every seed in seeds { not seed.roughness > 0.0 })
+}
+
+// Whether a crossing isn't a barrier, and yet has no end that an Int can hold.
+spec fn overflows<Kind: Owned>(
+  arrival: Arrival,
+  crossing: Crossing,
+  seeds: [Seed<Kind>],
+  cost: fn(Kind, Crossing) -> Cost?,
+  noise: [F64],
+) -> Bool {
+  seeds.get(arrival.seed) is some(seed)
+    and price_of(seed.kind, crossing, cost) is not none
+    and onward(arrival, crossing, seeds, cost, noise) is none
+}
+
+// Whether a map was grown by real crossings, and its last cell is this seed's and has a way out
+// that overflows.
+spec fn ends_in_overflow<Kind: Owned>(
+  atlas: Atlas,
+  index: Int,
+  network: Network,
+  seeds: [Seed<Kind>],
+  cost: fn(Kind, Crossing) -> Cost?,
+  noise: [F64],
+) -> Bool {
+  identical(atlas.network, network)
+    and (every arrival in atlas.history { is_genuine(arrival, atlas, seeds, cost, noise) })
+    and atlas.history.last() is some(last)
+    and last.seed == index
+    and any exit in 0..network.exit_count(last.cell) {
+      overflows(last, network.crossing(last.cell, exit), seeds, cost, noise)
+    }
+}
+
+// Whether none of a cell's first few exits overflows, apart from those that no front needed.
+spec fn has_no_overflow<Kind: Owned>(
+  atlas: Atlas,
+  arrival: Arrival,
+  exit_count: Int,
+  seeds: [Seed<Kind>],
+  cost: fn(Kind, Crossing) -> Cost?,
+  noise: [F64],
+) -> Bool {
+  every exit in 0..exit_count {
+    atlas.is_closed_to(arrival.seed, atlas.network.crossing(arrival.cell, exit).to)
+      or not overflows(arrival, atlas.network.crossing(arrival.cell, exit), seeds, cost, noise)
   }
 }

@@ -55,6 +55,12 @@ test "there can be no seeds, or no cells" {
   expect draw(grow(row(0), List<Seed<Kind>>(), one_tick)) == ""
 }
 
+test "there can be any number of seeds" {
+  count = each(1, 30, 300, 3000, 30_000)
+  seeds = List.filled_by(count, index => walker(2 * index))
+  expect grow(row(2 * count), seeds, one_tick).sizes == List.filled(count, Size(2))
+}
+
 test "a seed has to be on a cell" {
   expect grow(row(2), [walker(0), walker(each(-1, 2))], one_tick) fails :no_such_cell(1)
 }
@@ -69,6 +75,11 @@ test "a time that's too large is refused" {
 test "a crossing that lasts longer than an Int can hold is refused, however early it starts" {
   seeds = [Seed { ..walker(0), pace: 2, start: Int.min_value() }]
   expect grow(row(2), seeds, (_, _) => Int.max_value()) fails :time_overflow(0)
+}
+
+test "a full region's crossings can't overflow, since it doesn't set out on them" {
+  seeds = [Seed { ..walker(0), start: Int.max_value(), max_cells: 1 }]
+  expect draw(grow(row(2), seeds, one_tick)) == "a."
 }
 
 test "a late seed grows from its start time" {
