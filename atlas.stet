@@ -34,6 +34,7 @@ pub type Atlas {
       and at == i
   }
 
+  claim @history.size + @positions.count(position => position is none) == @positions.size
   claim every cell, position in @positions {
     if position is some(i) { i < @history.size and @history[i].cell == cell }
   }

@@ -40,6 +40,8 @@ GrowthError is Shown {
 
 // Returns when a front that sets out at `time` ends a crossing, or none if an Int can't hold that.
 internal fn Seed.arrival_time(self, time: Int, cost: Cost, noise: F64) -> Int? {
+  proved require 0.0 <= noise <= 1.0
+  claim never panics
   claim result == due_time(time, cost * @pace, @roughness, noise)
   claim if result is some(end) { end >= time + cost * @pace }
   claim if result is some(end) and (@roughness == 0.0 or noise == 0.0) {

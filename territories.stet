@@ -176,6 +176,8 @@ fn spread<Kind: Owned>(
   proved require race.atlas.arrival(arrival.cell) == arrival
     and is_still_to_come(arrival, race.atlas)
     and not race.atlas.had_claimed(arrival.cell, race.atlas.history.size - 1)
+  proved require noise.is_empty() or noise.size == race.atlas.network.cell_count
+  proved require every number in noise { 0.0 <= number <= 1.0 }
   claim identical(race.atlas, old race.atlas)
   claim every front: Arrival {
     if (old race).accounts_for(front) { race.accounts_for(front) }
@@ -259,7 +261,7 @@ fn ask<Kind: Owned>(cost: fn(Kind, Crossing) -> Cost?, kind: Kind, crossing: Cro
 }
 
 // The front that follows an arrival over a crossing, or none at a barrier.
-spec fn onward<Kind: Owned>(
+internal spec fn onward<Kind: Owned>(
   arrival: Arrival,
   crossing: Crossing,
   seeds: [Seed<Kind>],
@@ -274,7 +276,7 @@ spec fn onward<Kind: Owned>(
 }
 
 // Whether a front is a seed's first, or follows from the claiming of the cell that it came from.
-spec fn is_genuine<Kind: Owned>(
+internal spec fn is_genuine<Kind: Owned>(
   front: Arrival,
   atlas: Atlas,
   seeds: [Seed<Kind>],
@@ -310,7 +312,11 @@ spec fn has_spread<Kind: Owned>(
   }
 }
 
-spec fn is_valid<Kind: Owned>(network: Network, seeds: [Seed<Kind>], noise: [F64]) -> Bool {
+internal spec fn is_valid<Kind: Owned>(
+  network: Network,
+  seeds: [Seed<Kind>],
+  noise: [F64],
+) -> Bool {
   has_right_noise_count(network, seeds, noise)
     and (every number in noise { 0.0 <= number <= 1.0 })
     and every seed in seeds { 0 <= seed.cell < network.cell_count }
@@ -326,7 +332,7 @@ spec fn has_right_noise_count<Kind: Owned>(
 }
 
 // Whether a crossing isn't a barrier, and yet has no end that an Int can hold.
-spec fn overflows<Kind: Owned>(
+internal spec fn overflows<Kind: Owned>(
   arrival: Arrival,
   crossing: Crossing,
   seeds: [Seed<Kind>],
@@ -340,7 +346,7 @@ spec fn overflows<Kind: Owned>(
 
 // Whether a map was grown by real crossings, and its last cell is this seed's and has a way out
 // that overflows.
-spec fn ends_in_overflow<Kind: Owned>(
+internal spec fn ends_in_overflow<Kind: Owned>(
   atlas: Atlas,
   index: Int,
   network: Network,
