@@ -141,6 +141,13 @@ internal fn Atlas.is_full(self, seed: Size) -> Bool {
 // A seed with a limit of 0 is full from the outset.
 pub fn Atlas.fate(self, seed: Size) -> Fate {
   require seed < @sizes.size
+  claim (result == :full) == (@origins[seed].max_cells == @sizes[seed])
+  claim match result {
+    :full => true
+    :has_room => @sizes[seed] > 0
+    :waiting => @sizes[seed] == 0 and @holder(@origins[seed].cell) is none
+    :overtaken(rival) => @sizes[seed] == 0 and @holder(@origins[seed].cell) == rival
+  }
 
   if @is_full(seed) { return :full }
   owner = @owner(@origins[seed].cell) else return :waiting
@@ -188,8 +195,20 @@ pub fn Atlas.arrival_times(self) -> List<Int?> {
 
 // Returns each seed's cells, in the order that it claimed them.
 pub fn Atlas.regions(self) -> List<List<Size>> {
+  claim result.size == @sizes.size
+  claim every seed, cells in result {
+    cells == @history.filter(past => past.seed == seed).map(past => past.cell)
+  }
+
   var regions = List.filled(@sizes.size, List<Size>())
-  for arrival in @history { regions[arrival.seed].push(arrival.cell) }
+  for at, arrival in @history {
+    invariant every seed, cells in regions {
+      cells == @history[..at].filter(past => past.seed == seed).map(past => past.cell)
+    }
+
+    regions[arrival.seed].push(arrival.cell)
+  }
+
   regions
 }
 
