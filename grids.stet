@@ -31,7 +31,9 @@ pub fn Network.hex_grid(width: Size, height: Size) -> Network fails NetworkError
 fn grid(width: Size, height: Size, even_rows: [Offset], odd_rows: [Offset]) -> Network
     fails NetworkError {
   // This comes first, so that an impossible grid doesn't fill memory before it's refused.
-  if i128(width) * height > 1 << 30 { fail :too_large }
+  if i128(width) * height > 1 << 30 or link_count(width, height, even_rows, odd_rows) > 1 << 30 {
+    fail :too_large
+  }
 
   var links = List<Link>(), rim = List<Int>()
   for cell in 0..width * height {
@@ -49,4 +51,16 @@ fn grid(width: Size, height: Size, even_rows: [Offset], odd_rows: [Offset]) -> N
   }
 
   Network.new(width * height, links, rim)
+}
+
+fn link_count(width: Size, height: Size, even_rows: [Offset], odd_rows: [Offset]) -> Int {
+  var count = 0
+  for parity, offsets in [even_rows, odd_rows] {
+    for offset in offsets {
+      rows = (max(height - offset.down, 0) + 1 - parity) / 2
+      count += rows * max(width - offset.right.abs(), 0)
+    }
+  }
+
+  count
 }

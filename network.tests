@@ -36,7 +36,8 @@ fn neighbors(network: Network, cell: Size) -> List<(Int, u32)> {
 }
 
 test "a grid links the cells whose centers are close, by their distance" {
-  (width, height, shape) = (each(0..5), each(0..5), each("square", "diagonal", "hex"))
+  (width, height, shape) =
+    (each(0, 1, 2, 3, 4, 23), each(0, 1, 2, 3, 4, 18), each("square", "diagonal", "hex"))
   network = match shape {
     "hex" => Network.hex_grid(width, height)
     else => Network.square_grid(width, height, diagonals: shape == "diagonal")
@@ -69,3 +70,17 @@ test "a grid links the cells whose centers are close, by their distance" {
 
 expect Network.square_grid(1 << 40, 1 << 40) fails :too_large
 expect Network.hex_grid(0, 1 << 40).cell_count == 0
+
+test "a grid with too many links is refused before it fills memory" {
+  expect Network.square_grid(1 << 15, 1 << 15) fails :too_large
+  expect Network.square_grid(17_000, 17_000, diagonals: true) fails :too_large
+  expect Network.hex_grid(19_000, 19_000) fails :too_large
+}
+
+test "a grid's links are counted exactly, so that none is refused needlessly" {
+  (width, height) = (each(0..6), each(0..6))
+  (even_rows, odd_rows) = (sides + corners[..each(0..=2)], sides + corners[each(0..=2)..])
+  network = grid(width, height, even_rows, odd_rows)
+  ends = List.filled_by(network.cell_count, cell => network.crossings(cell).size).sum()
+  expect 2 * link_count(width, height, even_rows, odd_rows) == ends
+}
