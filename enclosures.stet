@@ -46,6 +46,7 @@ fn Atlas.unclaimed_areas(self) -> List<Pocket> {
 
   var areas = List<Pocket>(), is_seen = List.filled(@network.cell_count, false)
   for first in 0..@network.cell_count {
+    // The marked cells are those of the areas found so far, which are whole, apart and in order.
     invariant @marks_whole_areas(is_seen)
     invariant every cell in 0..first { is_seen[cell] or @is_claimed(cell) }
     invariant every cell in 0..@network.cell_count {
@@ -53,6 +54,8 @@ fn Atlas.unclaimed_areas(self) -> List<Pocket> {
     }
 
     invariant every area in areas { @is_area(area) and area.cells[0] < first }
+
+    // A new area has only unmarked cells, so it overlaps none of these, and `first` is its lowest.
     invariant are_apart_and_in_order(areas)
 
     if not is_seen[first] and not @is_claimed(first) { areas.push(@flood(first, edit is_seen)) }

@@ -105,7 +105,6 @@ proof fn is_early(
 
   if atlas.history[at].from is some(from) and atlas.arrival(from) is some(previous) {
     is_early(atlas, at - 1, seeds, costs, noise)
-    prove previous.time <= atlas.history[at - 1].time
     prove every exit in 0..atlas.network.exit_count(from) {
       if onward(
         previous,

@@ -153,6 +153,7 @@ pub fn grow<Kind: Owned>(
       has_spread(race, arrival, network.exit_count(arrival.cell), seeds, cost, noise)
     }
 
+    // A cell that's closed to a seed stays closed, so a crossing that was skipped is never needed.
     invariant every arrival in race.atlas.history {
       has_no_overflow(race.atlas, arrival, network.exit_count(arrival.cell), seeds, cost, noise)
     }
