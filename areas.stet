@@ -21,6 +21,7 @@ spec fn Atlas.is_listed(self, cell: Size, area: Pocket) -> Bool {
   if @holder(cell) is some(seed) { area.neighbors.has(seed) } else { area.cells.has(cell) }
 }
 
+// Whether an area touches a region, and has no cell on the rim.
 spec fn Atlas.is_enclosed(self, area: Pocket) -> Bool {
   area.neighbors.size > 0
     and every cell in area.cells { cell < @network.cell_count and not @network.is_rim(cell) }

@@ -93,8 +93,6 @@ fn Atlas.flood(self, first: Size, edit is_seen: [Bool]) -> Pocket {
 
     invariant every seed in neighbors { @touches(seed, cells) }
 
-    spec seen_before = is_seen
-    spec neighbors_before = neighbors
     spec work = is_seen.count(is_marked => not is_marked) + to_visit.size
     cells.push(cell)
     for exit in 0..@network.exit_count(cell) {
