@@ -71,7 +71,7 @@ only set out from their own region's cells. Those that arrive at the same tick g
 
 ## What you get
 `grow` returns an `Atlas`. It fails if a seed isn't on a cell, if the noise is missing or out of range,
-or if a time is too large for an Int.
+or if a crossing's end or duration is too large for an Int.
 
 | Call | What it gives |
 |-|-|
@@ -89,22 +89,48 @@ Asking about a cell or a seed that doesn't exist panics. Growing 1,000 rough see
 with eight neighbors each takes about a second and 330 MB.
 
 ## What's proved
-Whenever `grow` returns a map:
+**Networks.** `Network.new` accepts exactly the links and rims that name its cells, up to 2^30 cells and
+2^30 links. Each link can be crossed both ways, nothing else can, and the rim is the cells that you listed.
+
+**Whenever `grow` returns a map:**
 - Every region is joined to its seed through its own cells, along links that you supplied.
 - No region has more cells than its limit, and no cell is claimed twice.
-- Every cell was claimed at its seed's start, or by a crossing that isn't a barrier. A smooth seed's
-  crossing takes exactly `cost × pace`, and a rough one's takes at least that.
-- No front is passed over. Its cell went to one that arrived no later, with ties going to the seed
-  that's listed first, or else its region was full by then.
+- Every cell was claimed at its seed's start, or by a crossing that isn't a barrier and that took exactly
+  the time given above. The delay from noise is worked out in floats. It's within 0.51 of a tick of
+  `cost × pace × roughness × noise`, if `cost × pace` is at most 10^9, roughness at most 1,000 and the
+  time at most 2^62.
+- No front is passed over. Its cell went to one that arrived no later, or its region was full by then.
+- Cells are claimed in the stated order: by time, then by seed, and then by cell. A front that has set
+  out, whose cell is free and whose region has room, never waits for one that's later in that order.
 - A seed that's overtaken before its start time never grows, and no seed grows early.
-- `at(time)` has exactly the cells that had been claimed by then, and is connected and within limits too.
 
-Growth is also proved to end. The proofs are checked for kinds that are Ints, with a cost function that
-reads an arbitrary table (proved.stet), and for the demo's.
+**When `grow` fails.** It never returns a map for a seed that isn't on a cell, or for bad noise, and it
+only fails for the reason that it gives. It only refuses a time if real crossings lead from the seed to
+one whose end or duration an Int can't hold. It always ends, if your cost function does. On valid input
+it always returns a map, for any network and any number of seeds, if costs are at most 1,000,000, paces
+100, roughness 10 and starts 2^61. Larger numbers work too, until a time overflows.
+
+**Of every map, at any moment:**
+- `at(time)` has exactly the cells that had been claimed by then, and is connected and within limits too.
+- `owners`, `arrival_times`, `regions`, `sizes` and `fate` agree with the history.
+- `borders` has each pair of regions that a link joins, once and in order, with just the crossings
+  between them.
+- `pockets` has each whole stretch of unclaimed cells that touches a region and isn't on the rim, once
+  and in order, with just the regions that touch it. It has nothing else.
+
+**Where the proofs stop.** Those of `grow` are checked for kinds that are Ints, with a cost function that
+reads an arbitrary table (proved.stet), and for the demo's. That it always returns a map, and never
+panics, is proved for the table alone, since your own cost function could panic. The other calls are
+proved right whenever they return. No proof covers running out of memory, and all rely on the claims of
+Stet's own libraries.
 
 ## What's only tested
-These are compared with slow models on thousands of small networks: the order of ties within one
-region, how long noise delays a front, `regions`, `fate`, `borders`, `pockets` and `enclaves`. Other tests
-cover the grids, that each of several links between two cells can be crossed, and which inputs are
-refused, including times that overflow. test/large.stet runs a million cells. Indexes and arithmetic
-that aren't proved safe are checked at run time.
+- `enclaves` is compared with a slow model, on thousands of small networks and on meshes of up to 144
+  cells. So are borders and pockets, and growth is on the small ones.
+- The grids are compared with the distances between their cells' centers.
+- A network lists a link just once from each end, so that no border has a crossing twice.
+- `grow` doesn't fail over a crossing out of a full region, or into a cell that's already claimed.
+- test/importer.sh adds the package to a new project, runs the example above, prints each kind of result
+  and proves that project. test/large.stet runs a million cells.
+
+Indexes and arithmetic that aren't proved safe are checked at run time.
