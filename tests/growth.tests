@@ -72,9 +72,14 @@ test "a time that's too large is refused" {
   expect grow(row(2), [Seed { ..walker(0), pace: 2 }], (_, _) => huge) fails :time_overflow(0)
 }
 
-test "a crossing that lasts longer than an Int can hold is refused, however early it starts" {
-  seeds = [Seed { ..walker(0), pace: 2, start: Int.min_value() }]
-  expect grow(row(2), seeds, (_, _) => Int.max_value()) fails :time_overflow(0)
+test "a crossing may last longer than an Int can hold, if its end fits" {
+  early = Seed { ..walker(0), start: Int.min_value() }
+  slow = grow(row(2), [Seed { ..early, pace: 2 }], (_, _) => Int.max_value())
+  expect slow.arrival(1)?.time == Int.max_value() - 1
+
+  // Here the delay alone is too long for an Int.
+  rough = grow(row(2), [Seed { ..early, roughness: 2.0 }], (_, _) => 1 << 62, [0.0, 1.0])
+  expect rough.arrival(1)?.time == 1 << 62
 }
 
 test "a full region's crossings can't overflow, since it doesn't set out on them" {
