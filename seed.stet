@@ -48,6 +48,10 @@ internal fn Seed.arrival_time(self, time: Int, cost: Cost, noise: F64) -> Int? {
     end == time + cost * @pace
   }
 
+  claim if result is none and (@roughness == 0.0 or noise == 0.0) {
+    time + cost * @pace > Int.max_value()
+  }
+
   ticks = try cost.checked_mul(@pace)
 
   // Only the delay goes through a float, so a smooth seed's times are exact however large they are.

@@ -82,6 +82,20 @@ test "a crossing may last longer than an Int can hold, if its end fits" {
   expect rough.arrival(1)?.time == 1 << 62
 }
 
+test "a crossing is only refused if it ends too late, whatever makes it long" {
+  // An Int has room for 16 of these units, and floats hold their multiples exactly.
+  unit = 1 << 60
+  (start, cost, pace, roughness) =
+    (each(-8, -7, -1, 0, 7), each(0..8), each(1..=3), each(0, 1, 8, 14, 16))
+  seeds = [Seed { ..walker(0), start: start * unit, pace, roughness: F64(roughness) }]
+  end = start + cost * pace * (1 + roughness)
+  if end < 8 {
+    expect grow(row(2), seeds, (_, _) => cost * unit, [1.0, 1.0]).arrival(1)?.time == end * unit
+  } else {
+    expect grow(row(2), seeds, (_, _) => cost * unit, [1.0, 1.0]) fails :time_overflow(0)
+  }
+}
+
 test "a full region's crossings can't overflow, since it doesn't set out on them" {
   seeds = [Seed { ..walker(0), start: Int.max_value(), max_cells: 1 }]
   expect draw(grow(row(2), seeds, one_tick)) == "a."
