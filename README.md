@@ -71,7 +71,7 @@ only set out from their own region's cells. Those that arrive at the same tick g
 
 ## What you get
 `grow` returns an `Atlas`. It fails if a seed isn't on a cell, if the noise is missing or out of range,
-or if a crossing's end or duration is too large for an Int.
+or if a crossing's end is too large for an Int.
 
 | Call | What it gives |
 |-|-|
@@ -106,7 +106,7 @@ with eight neighbors each takes about a second and 330 MB.
 
 **When `grow` fails.** It never returns a map for a seed that isn't on a cell, or for bad noise, and it
 only fails for the reason that it gives. It only refuses a time if real crossings lead from the seed to
-one whose end or duration an Int can't hold. It always ends, if your cost function does. On valid input
+one whose end an Int can't hold. It always ends, if your cost function does. On valid input
 it always returns a map, for any network and any number of seeds, if costs are at most 1,000,000, paces
 100, roughness 10 and starts 2^61. Larger numbers work too, until a time overflows.
 

@@ -52,15 +52,25 @@ internal fn Seed.arrival_time(self, time: Int, cost: Cost, noise: F64) -> Int? {
     time + cost * @pace > Int.max_value()
   }
 
-  ticks = try cost.checked_mul(@pace)
+  // A crossing that starts before 0 can last longer than an Int can hold, and still end in time.
+  ticks = i128(cost) * @pace
+  if @roughness == 0.0 or noise == 0.0 { return Int.of(time + ticks) }
 
-  // Only the delay goes through a float, so a smooth seed's times are exact however large they are.
-  delay: Cost = try (@roughness * noise * F64(ticks)).round().to_int()
-  time.checked_add(try ticks.checked_add(delay))
+  // Only the delay goes through a float, so the rest is exact however large it is.
+  delay = try to_ticks((@roughness * noise * F64(ticks)).round())
+  Int.of(time + ticks + delay)
+}
+
+// Converts a whole number that's from 0 to below 2^64. No two times are further apart than that.
+fn to_ticks(number: F64) -> i128? {
+  if number.to_int(low: 0) is some(ticks) { return ticks }
+
+  // `to_int` stops at 2^63, but every float that large is even.
+  i128(try (number / 2.0).to_int(low: 0)) * 2
 }
 
 // When a crossing ends, by README.md's rule, if it would take `ticks` without noise. It's none if
-// an Int can't hold the crossing's end or its duration.
+// an Int can't hold that time.
 internal spec fn due_time(time: Int, ticks: Int, roughness: F64, noise: F64) -> Int? {
   opaque
 
@@ -70,9 +80,11 @@ internal spec fn due_time(time: Int, ticks: Int, roughness: F64, noise: F64) -> 
 
   claim if result is some(end) and (roughness == 0.0 or noise == 0.0) { end == time + ticks }
 
-  if not 0 <= ticks <= Int.max_value() { return none }
-  delay = try (roughness * noise * F64(ticks)).round().to_int()
-  if delay < 0 or ticks + delay > Int.max_value() { return none }
+  // No two Ints are 2^64 apart, so larger numbers needn't be converted.
+  if not 0 <= ticks < 1 << 64 { return none }
+  is_smooth = roughness == 0.0 or noise == 0.0
+  rounded = if is_smooth { 0.0 } else { (roughness * noise * F64(i128(ticks))).round() }
+  delay = rounded.to_int(low: 0) else (2 * try (rounded / 2.0).to_int(low: 0))
   end = time + ticks + delay
   if Int.min_value() <= end <= Int.max_value() { end } else { none }
 }
