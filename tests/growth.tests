@@ -101,6 +101,28 @@ test "a full region's crossings can't overflow, since it doesn't set out on them
   expect draw(grow(row(2), seeds, one_tick)) == "a."
 }
 
+test "a crossing that ends too late does no harm if a rival gets there first" {
+  seeds = [Seed { ..walker(0), pace: Int.max_value() }, walker(2)]
+  expect draw(grow(row(3), seeds, (_, step) => step.length)) == "abb"
+}
+
+test "a crossing that ends too late does no harm if there's a way around it" {
+  seeds = [Seed { ..walker(0), start: 1 }]
+  atlas = grow(Network.square_grid(2, 2), seeds, (_, step) => if (step.from, step.to) == (0, 1) {
+    Int.max_value()
+  } else {
+    1
+  })
+
+  expect atlas.arrival_times() == [1, 4, 2, 3]
+}
+
+test "a crossing that ends too late does no harm if its region fills up first" {
+  seeds = [Seed { ..walker(1), start: 1, max_cells: 2 }]
+  atlas = grow(row(3), seeds, (_, step) => if step.to == 0 { Int.max_value() } else { 1 })
+  expect draw(atlas) == ".aa"
+}
+
 test "a late seed grows from its start time" {
   atlas = grow(row(9), [walker(0), Seed { ..walker(8), start: 3 }], one_tick)
   expect draw(atlas) == "aaaaaabbb" and atlas.arrival(8)?.time == 3 and atlas.fate(1) == :has_room
