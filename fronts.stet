@@ -105,8 +105,8 @@ internal spec fn overflows<Kind: Owned>(
     and onward(arrival, crossing, seeds, cost, noise) is none
 }
 
-// Whether a map was grown by real crossings, and its last cell is this seed's and has a way out
-// that overflows.
+// Whether a map is the one that the rules give at the last tick that an Int can hold, and this
+// seed's region could still claim a cell after that.
 internal spec fn ends_in_overflow<Kind: Owned>(
   atlas: Atlas,
   index: Int,
@@ -116,12 +116,34 @@ internal spec fn ends_in_overflow<Kind: Owned>(
   noise: [F64],
 ) -> Bool {
   identical(atlas.network, network)
+    and atlas.origins.size == seeds.size
+    and (every i, seed in seeds {
+      atlas.origins[i].max_cells == seed.max_cells and had_its_turn(sprout(seeds, i), atlas)
+    })
     and (every arrival in atlas.history { is_genuine(arrival, atlas, seeds, cost, noise) })
-    and atlas.history.last() is some(last)
-    and last.seed == index
-    and any exit in 0..network.exit_count(last.cell) {
-      overflows(last, network.crossing(last.cell, exit), seeds, cost, noise)
+    and (every arrival in atlas.history {
+      every exit in 0..network.exit_count(arrival.cell) {
+        if onward(arrival, network.crossing(arrival.cell, exit), seeds, cost, noise)
+            is some(front) {
+          had_its_turn(front, atlas)
+        }
+      }
+    })
+    and any arrival in atlas.history {
+      arrival.seed == index
+        and not has_no_overflow(
+          atlas,
+          arrival,
+          network.exit_count(arrival.cell),
+          seeds,
+          cost,
+          noise,
+        )
     }
+}
+
+spec fn had_its_turn(front: Arrival, atlas: Atlas) -> Bool {
+  is_settled(front, atlas) and has_kept_its_turn(front, atlas)
 }
 
 // Whether none of a cell's first few exits overflows, apart from those that no front needed.

@@ -111,7 +111,7 @@ pub fn grow<Kind: Owned>(
   claim if fails :wrong_noise_count { not has_right_noise_count(network, seeds, noise) }
   claim if fails :bad_noise(cell) { cell < noise.size and not 0.0 <= noise[cell] <= 1.0 }
 
-  // A time is only refused if real crossings lead to one that an Int can't hold.
+  // A time is only refused if a cell would really be claimed later than an Int can hold.
   claim if fails :time_overflow(index) {
     any so_far: Atlas { ends_in_overflow(so_far, index, network, seeds, cost, noise) }
   }

@@ -1,3 +1,4 @@
+import territories { Arrival }
 import ./worlds { World, busy_world, cell_count, grown, modeled }
 
 fn expect_modeled_growth(world: World) {
@@ -24,4 +25,19 @@ test "growth agrees with the model" (world: World) { expect_modeled_growth(world
 
 test "growth agrees with the model in busy worlds" {
   for number in 0..2000 { expect_modeled_growth(busy_world(number)) }
+}
+
+test "a map is only refused if one of its own times is too large for an Int" {
+  for number in 0..1000 {
+    world = busy_world(number)
+    history = modeled(world)
+    last_start = world.plants.map(plant => plant.start).max() else panic("a busy world has seeds")
+    end = max(history.last()?.time else 0, last_start)
+
+    // This moves the world's last event to the last tick that there is.
+    epoch = Int.max_value() - end
+    expect grown(world, epoch).history
+      == history.map(past => Arrival { ..past, time: epoch + past.time })
+    if end > last_start { expect grown(world, epoch + 1) fails :time_overflow(_) }
+  }
 }

@@ -38,12 +38,13 @@ pub fn layout_of(world: World) -> Layout {
   }
 }
 
-pub fn grown(world: World) -> Atlas {
+// The seeds' starts are counted from `epoch`.
+pub fn grown(world: World, epoch: Int = 0) -> Atlas {
   seeds = world.plants.map(plant => Seed {
     cell: plant.cell,
     kind: Int(plant.kind),
     pace: plant.slowness + 1,
-    start: plant.start,
+    start: epoch + plant.start,
     max_cells: plant.max_cells,
     roughness: F64(plant.roughness),
   })
