@@ -22,9 +22,8 @@
 - A seed with a limit of 0 claims nothing, and its fate is `:full`.
 - A crossing may cost 0. A tie within one region is then settled among the cells reached so far.
 - If a region reaches a cell by two ways at once, `from` is the neighbor with the lower number.
-- `grow` fails with `:time_overflow` as soon as a front sets out on a crossing whose end
-  an Int can't hold, even if another front would have got there first. Fronts don't set out from a full
-  region, or toward a cell that's already claimed.
+- If several regions could go on past the last tick, `:time_overflow` names the one that could do so
+  from the cell with the lowest number.
 - Links may repeat, or join a cell to itself. A network has at most 2^30 cells and 2^30 links.
 - Noise belongs to the cell that's entered, and never delays a seed's start. Half a tick of delay rounds up.
 - Unclaimed cells that touch no region aren't a pocket. With no rim, as on a globe, every

@@ -71,7 +71,7 @@ only set out from their own region's cells. Those that arrive at the same tick g
 
 ## What you get
 `grow` returns an `Atlas`. It fails if a seed isn't on a cell, if the noise is missing or out of range,
-or if a crossing's end is too large for an Int.
+or if a cell would be claimed later than an Int can hold.
 
 | Call | What it gives |
 |-|-|
@@ -105,10 +105,11 @@ with eight neighbors each takes about a second and 330 MB.
 - A seed that's overtaken before its start time never grows, and no seed grows early.
 
 **When `grow` fails.** It never returns a map for a seed that isn't on a cell, or for bad noise, and it
-only fails for the reason that it gives. It only refuses a time if real crossings lead from the seed to
-one whose end an Int can't hold. It always ends, if your cost function does. On valid input
+only fails for the reason that it gives. It refuses a time exactly when, after the last tick that an Int
+can hold, a region still has room and a way into a free cell. So a crossing that no front needs can be as
+slow as you like, and a map is never cut short. It always ends, if your cost function does. On valid input
 it always returns a map, for any network and any number of seeds, if costs are at most 1,000,000, paces
-100, roughness 10 and starts 2^61. Larger numbers work too, until a time overflows.
+100, roughness 10 and starts 2^61.
 
 **Of every map, at any moment:**
 - `at(time)` has exactly the cells that had been claimed by then, and is connected and within limits too.
@@ -129,7 +130,8 @@ Stet's own libraries.
   cells. So are borders and pockets, and growth is on the small ones.
 - The grids are compared with the distances between their cells' centers.
 - A network lists a link just once from each end, so that no border has a crossing twice.
-- `grow` doesn't fail over a crossing out of a full region, or into a cell that's already claimed.
+- Rough crossings whose numbers are larger than those above are compared with exact arithmetic. The
+  proof only says that they follow the same formula in floats.
 - test/importer.sh adds the package to a new project, runs the example above, prints each kind of result
   and proves that project. test/large.stet runs a million cells.
 

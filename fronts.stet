@@ -105,8 +105,7 @@ internal spec fn overflows<Kind: Owned>(
     and onward(arrival, crossing, seeds, cost, noise) is none
 }
 
-// Whether a map is the one that the rules give at the last tick that an Int can hold, and this
-// seed's region could still claim a cell after that.
+// Whether a map was grown by real crossings, and this seed has an open one that overflows.
 internal spec fn ends_in_overflow<Kind: Owned>(
   atlas: Atlas,
   index: Int,
@@ -116,29 +115,33 @@ internal spec fn ends_in_overflow<Kind: Owned>(
   noise: [F64],
 ) -> Bool {
   identical(atlas.network, network)
-    and atlas.origins.size == seeds.size
-    and (every i, seed in seeds {
-      atlas.origins[i].max_cells == seed.max_cells and had_its_turn(sprout(seeds, i), atlas)
-    })
     and (every arrival in atlas.history { is_genuine(arrival, atlas, seeds, cost, noise) })
-    and (every arrival in atlas.history {
-      every exit in 0..network.exit_count(arrival.cell) {
-        if onward(arrival, network.crossing(arrival.cell, exit), seeds, cost, noise)
+    and any arrival in atlas.history {
+      arrival.seed == index and any exit in 0..network.exit_count(arrival.cell) {
+        is_open(atlas, arrival.seed, network.crossing(arrival.cell, exit), seeds, cost)
+          and overflows(arrival, network.crossing(arrival.cell, exit), seeds, cost, noise)
+      }
+    }
+}
+
+// Whether a map has the seeds' limits, and every front whose time fits in an Int has had its turn.
+spec fn has_run_its_course<Kind: Owned>(
+  atlas: Atlas,
+  seeds: [Seed<Kind>],
+  cost: fn(Kind, Crossing) -> Cost?,
+  noise: [F64],
+) -> Bool {
+  atlas.origins.size == seeds.size
+    and (every index, seed in seeds {
+      atlas.origins[index].max_cells == seed.max_cells and had_its_turn(sprout(seeds, index), atlas)
+    })
+    and every arrival in atlas.history {
+      every exit in 0..atlas.network.exit_count(arrival.cell) {
+        if onward(arrival, atlas.network.crossing(arrival.cell, exit), seeds, cost, noise)
             is some(front) {
           had_its_turn(front, atlas)
         }
       }
-    })
-    and any arrival in atlas.history {
-      arrival.seed == index
-        and not has_no_overflow(
-          atlas,
-          arrival,
-          network.exit_count(arrival.cell),
-          seeds,
-          cost,
-          noise,
-        )
     }
 }
 
@@ -146,17 +149,26 @@ spec fn had_its_turn(front: Arrival, atlas: Atlas) -> Bool {
   is_settled(front, atlas) and has_kept_its_turn(front, atlas)
 }
 
-// Whether none of a cell's first few exits overflows, apart from those that no front needed.
-spec fn has_no_overflow<Kind: Owned>(
+// Whether a claimed cell's region has room, and can cross from that cell to a free one.
+spec fn can_go_on<Kind: Owned>(
   atlas: Atlas,
   arrival: Arrival,
-  exit_count: Int,
   seeds: [Seed<Kind>],
   cost: fn(Kind, Crossing) -> Cost?,
-  noise: [F64],
 ) -> Bool {
-  every exit in 0..exit_count {
-    atlas.is_closed_to(arrival.seed, atlas.network.crossing(arrival.cell, exit).to)
-      or not overflows(arrival, atlas.network.crossing(arrival.cell, exit), seeds, cost, noise)
+  any exit in 0..atlas.network.exit_count(arrival.cell) {
+    is_open(atlas, arrival.seed, atlas.network.crossing(arrival.cell, exit), seeds, cost)
   }
+}
+
+spec fn is_open<Kind: Owned>(
+  atlas: Atlas,
+  index: Size,
+  crossing: Crossing,
+  seeds: [Seed<Kind>],
+  cost: fn(Kind, Crossing) -> Cost?,
+) -> Bool {
+  seeds.get(index) is some(seed)
+    and not atlas.is_closed_to(index, crossing.to)
+    and price_of(seed.kind, crossing, cost) is not none
 }

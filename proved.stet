@@ -70,18 +70,19 @@ proof fn never_overflows(
     (kind, crossing) => try costs.get((kind, crossing)),
     noise,
   ) {
-    spec last = atlas.history[atlas.history.size - 1]
-    is_early(atlas, atlas.history.size - 1, seeds, costs, noise)
-    prove every exit in 0..network.exit_count(last.cell) {
-      not overflows(
-        last,
-        network.crossing(last.cell, exit),
-        seeds,
-        (kind, crossing) => try costs.get((kind, crossing)),
-        noise,
-      )
+    prove every at, arrival in atlas.history {
+      every exit in 0..network.exit_count(arrival.cell) {
+        not overflows(
+          arrival,
+          network.crossing(arrival.cell, exit),
+          seeds,
+          (kind, crossing) => try costs.get((kind, crossing)),
+          noise,
+        )
+      }
     } by {
-      is_quick(last, network.crossing(last.cell, exit), seeds, costs, noise)
+      is_early(atlas, at, seeds, costs, noise)
+      is_quick(arrival, network.crossing(arrival.cell, exit), seeds, costs, noise)
     }
   }
 }

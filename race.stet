@@ -81,12 +81,6 @@ pub fn Race.advance(edit self) -> Arrival? {
     if (old self).accounts_for(front) { @accounts_for(front) }
   }
 
-  claim every seed: Size {
-    every cell: Size {
-      if (old @atlas).is_closed_to(seed, cell) { @atlas.is_closed_to(seed, cell) }
-    }
-  }
-
   claim if result is not none { @atlas.unclaimed_count() < (old @atlas).unclaimed_count() }
   claim @queue.size == max(old @queue.size - 1, 0)
 

@@ -113,14 +113,15 @@ pub fn grow<Kind: Owned>(
 
   // A time is only refused if a cell would really be claimed later than an Int can hold.
   claim if fails :time_overflow(index) {
-    any so_far: Atlas { ends_in_overflow(so_far, index, network, seeds, cost, noise) }
+    any so_far: Atlas {
+      has_run_its_course(so_far, seeds, cost, noise)
+        and ends_in_overflow(so_far, index, network, seeds, cost, noise)
+    }
   }
 
-  // Such a crossing is never mistaken for a barrier.
+  // A map is never cut short: only barriers, claimed cells and its limit stop a region.
   claim if succeeds {
-    every arrival in result.history {
-      has_no_overflow(result, arrival, network.exit_count(arrival.cell), seeds, cost, noise)
-    }
+    every arrival in result.history { not can_go_on(result, arrival, seeds, cost) }
   }
 
   claim terminates
@@ -155,14 +156,11 @@ pub fn grow<Kind: Owned>(
       has_spread(race, arrival, network.exit_count(arrival.cell), seeds, cost, noise)
     }
 
-    // A cell that's closed to a seed stays closed, so a crossing that was skipped is never needed.
-    invariant every arrival in race.atlas.history {
-      has_no_overflow(race.atlas, arrival, network.exit_count(arrival.cell), seeds, cost, noise)
-    }
-
     if race.advance() is some(arrival) { spread(edit race, arrival, seeds, cost, noise) }
   }
 
+  // Every front that could arrive in time has done so, so any that's left would be too late.
+  if find_unfinished(race.atlas, seeds, cost) is some(index) { fail :time_overflow(index) }
   race.atlas
 }
 
@@ -173,7 +171,7 @@ fn spread<Kind: Owned>(
   seeds: [Seed<Kind>],
   cost: pure fn(Kind, Crossing) -> Cost?,
   noise: [F64],
-) fails GrowthError {
+) {
   proved require race.atlas.origins.size == seeds.size
     and arrival.cell < race.atlas.network.cell_count
   proved require race.atlas.arrival(arrival.cell) == arrival
@@ -190,27 +188,7 @@ fn spread<Kind: Owned>(
     (old race).queue.items().has(front) or is_genuine(front, race.atlas, seeds, cost, noise)
   }
 
-  claim if succeeds {
-    has_spread(race, arrival, race.atlas.network.exit_count(arrival.cell), seeds, cost, noise)
-  }
-
-  claim if succeeds {
-    has_no_overflow(
-      race.atlas,
-      arrival,
-      race.atlas.network.exit_count(arrival.cell),
-      seeds,
-      cost,
-      noise,
-    )
-  }
-
-  claim if fails problem {
-    problem == :time_overflow(arrival.seed)
-      and any exit in 0..race.atlas.network.exit_count(arrival.cell) {
-        overflows(arrival, race.atlas.network.crossing(arrival.cell, exit), seeds, cost, noise)
-      }
-  }
+  claim has_spread(race, arrival, race.atlas.network.exit_count(arrival.cell), seeds, cost, noise)
 
   if race.atlas.is_full(arrival.seed) { return }
   seed = seeds[arrival.seed]
@@ -225,15 +203,54 @@ fn spread<Kind: Owned>(
     }
 
     invariant has_spread(race, arrival, exit, seeds, cost, noise)
-    invariant has_no_overflow(race.atlas, arrival, exit, seeds, cost, noise)
 
     crossing = race.atlas.network.crossing(arrival.cell, exit)
     if race.atlas.is_claimed(crossing.to) { continue }
     price = cost(seed.kind, crossing) else continue
     bump = if noise.is_empty() { 0.0 } else { noise[crossing.to] }
-    time = seed.arrival_time(arrival.time, price, bump) else fail :time_overflow(arrival.seed)
+
+    // A front that's too late for an Int loses to all the others. `grow` fails if it's still
+    // needed.
+    time = seed.arrival_time(arrival.time, price, bump) else continue
     race.send(Arrival { time, seed: arrival.seed, cell: crossing.to, from: arrival.cell })
   }
+}
+
+// Returns a seed whose region has room, and a way into a cell that's still free.
+fn find_unfinished<Kind: Owned>(
+  atlas: Atlas,
+  seeds: [Seed<Kind>],
+  cost: pure fn(Kind, Crossing) -> Cost?,
+) -> Size? {
+  proved require atlas.origins.size == seeds.size
+  claim if result is some(index) {
+    any arrival in atlas.history {
+      arrival.seed == index and can_go_on(atlas, arrival, seeds, cost)
+    }
+  } else {
+    every arrival in atlas.history { not can_go_on(atlas, arrival, seeds, cost) }
+  }
+
+  for cell in 0..atlas.network.cell_count {
+    invariant every arrival in atlas.history {
+      arrival.cell >= cell or not can_go_on(atlas, arrival, seeds, cost)
+    }
+
+    seed = atlas.owner(cell) else continue
+    if atlas.is_full(seed) { continue }
+    for exit in 0..atlas.network.exit_count(cell) {
+      invariant every tried in 0..exit {
+        not is_open(atlas, seed, atlas.network.crossing(cell, tried), seeds, cost)
+      }
+
+      crossing = atlas.network.crossing(cell, exit)
+      if not atlas.is_claimed(crossing.to) and cost(seeds[seed].kind, crossing) is not none {
+        return seed
+      }
+    }
+  }
+
+  none
 }
 
 fn check_noise(noise: [F64], cell_count: Size, is_needed: Bool) fails GrowthError {
