@@ -91,6 +91,7 @@ with eight neighbors each takes about a second and 330 MB.
 ## What's proved
 **Networks.** `Network.new` accepts exactly the links and rims that name its cells, up to 2^30 cells and
 2^30 links. Each link can be crossed both ways, nothing else can, and the rim is the cells that you listed.
+A refusal names a link or a rim entry that's really at fault, or a size that's really too large.
 
 **Whenever `grow` returns a map:**
 - Every region is joined to its seed through its own cells, along links that you supplied.

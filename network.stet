@@ -85,6 +85,14 @@ pub fn Network.new(cell_count: Size, links: [Link], rim: [Int] = []) -> Network 
       and (every link in links { 0 <= link.a < cell_count and 0 <= link.b < cell_count })
       and (every cell in rim { 0 <= cell < cell_count }))
 
+  // A refusal names an entry that's really at fault.
+  claim if fails :bad_link(at) {
+    at < links.size and not (0 <= links[at].a < cell_count and 0 <= links[at].b < cell_count)
+  }
+
+  claim if fails :bad_rim(at) { at < rim.size and not 0 <= rim[at] < cell_count }
+  claim if fails :too_large { cell_count > 1 << 30 or links.size > 1 << 30 }
+
   if links.find_where(link => not (0 <= link.a < cell_count and 0 <= link.b < cell_count))
       is some(at) {
     fail :bad_link(at)
