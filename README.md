@@ -92,6 +92,8 @@ with eight neighbors each takes about a second and 330 MB.
 **Networks.** `Network.new` accepts exactly the links and rims that name its cells, up to 2^30 cells and
 2^30 links. Each link can be crossed both ways, nothing else can, and the rim is the cells that you listed.
 A refusal names a link or a rim entry that's really at fault, or a size that's really too large.
+A grid has `width × height` cells, and its rim is its first and last rows and columns. One with at most
+2^28 cells is never refused.
 
 **Whenever `grow` returns a map:**
 - Every region is joined to its seed through its own cells, along links that you supplied.
@@ -129,7 +131,7 @@ Stet's own libraries.
 ## What's only tested
 - `enclaves` is compared with a slow model, on thousands of small networks and on meshes of up to 144
   cells. So are borders and pockets, and growth is on the small ones.
-- The grids are compared with the distances between their cells' centers.
+- The grids' links are compared with the distances between their cells' centers.
 - A network lists a link just once from each end, so that no border has a crossing twice.
 - Rough crossings whose numbers are larger than those above are compared with exact arithmetic. The
   proof only says that they follow the same formula in floats.
