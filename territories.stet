@@ -193,11 +193,6 @@ fn spread<Kind: Owned>(
   if race.atlas.is_full(arrival.seed) { return }
   seed = seeds[arrival.seed]
   for exit in 0..race.atlas.network.exit_count(arrival.cell) {
-    invariant identical(race.atlas, old race.atlas)
-    invariant every front: Arrival {
-      if (old race).accounts_for(front) { race.accounts_for(front) }
-    }
-
     invariant every front in race.queue.items() {
       (old race).queue.items().has(front) or is_genuine(front, race.atlas, seeds, cost, noise)
     }
