@@ -5,6 +5,10 @@
   "before". Here that's a tie like any other, so the seed that's listed first gets the cell.
 - **What is an "enclosed pocket"?** It could be unclaimed land or a surrounded region, so both are
   reported, as pockets and enclaves. A network has no outside of its own, so the caller names its rim.
+- **What's enclosed where there's no path to the rim,** as on a globe, on an island with no links to the
+  rest, or when the caller leaves the rim out? Here every unclaimed area that touches a region is then a
+  pocket, even most of the globe, and no region is an enclave, even one that lies wholly inside another.
+  The alternative is to treat the largest side as the outside.
 - **Is a size limit a count or an area?** Here it's a count of cells, including the seed's own.
 
 ## Rules that must always hold
@@ -16,6 +20,7 @@
 5. No front crosses a barrier, and each crossing takes the time that it costs.
 6. The map at a moment shows exactly the cells that had been claimed by then.
 7. Every border and pocket is reported, once, and none is made up.
+8. A map is never cut short, and is only refused over a time if a cell would really be claimed that late.
 
 ## Other rules
 - A seed claims its own cell without a crossing, so it does so even if every way into it is a barrier.
@@ -26,6 +31,4 @@
   from the cell with the lowest number.
 - Links may repeat, or join a cell to itself. A network has at most 2^30 cells and 2^30 links.
 - Noise belongs to the cell that's entered, and never delays a seed's start. Half a tick of delay rounds up.
-- Unclaimed cells that touch no region aren't a pocket. With no rim, as on a globe, every
-  unclaimed area that touches a region is a pocket.
-- A region with no path at all to the rim isn't an enclave, so a network with no rim has none.
+- Unclaimed cells that touch no region aren't a pocket.

@@ -39,8 +39,10 @@ demo/main.stet draws a fantasy map at three moments of its history. Build it wit
 ## What you supply
 **A network.** Cells are numbered from 0. `Network.new(cell_count, links, rim)` takes any list of
 `Link { a, b, length }`, such as a mesh or a Voronoi diagram. The rim is the cells on the map's edge,
-and only matters to pockets and enclaves. `Network.square_grid(width, height, diagonals)` and
+and only matters to pockets and enclaves. If you leave it out, all free land beside a region is a pocket,
+and there are no enclaves. `Network.square_grid(width, height, diagonals)` and
 `Network.hex_grid(width, height)` are ready-made, with cell `y * width + x` and sides of length 100.
+Diagonals have length 141, and let a front slip between two cells that meet at a corner.
 
 **Seeds.** A seed is known by its position in your list.
 
@@ -69,6 +71,9 @@ only set out from their own region's cells. Those that arrive at the same tick g
 1. The seed that's listed first. A seed's start counts as a front arriving at its own cell.
 2. The cell with the lowest number, which decides what a nearly full region takes.
 
+Only fronts that have set out are in a tie. So if crossings cost 0, a cell can be claimed after one with
+a higher number at the same tick.
+
 ## What you get
 `grow` returns an `Atlas`. It fails if a seed isn't on a cell, if the noise is missing or out of range,
 or if a cell would be claimed later than an Int can hold.
@@ -85,7 +90,8 @@ or if a cell would be claimed later than an Int can hold.
 | `enclaves()` | Regions that can only reach the rim through one other region. |
 | `at(time)` | The map as it stood then, as an Atlas with all of these calls. |
 
-Asking about a cell or a seed that doesn't exist panics. Growing 1,000 rough seeds over a million cells
+Asking about a cell or a seed that doesn't exist panics. So does a negative cost or limit, a pace below 1,
+or a roughness that's negative or isn't finite. Growing 1,000 rough seeds over a million cells
 with eight neighbors each takes about a second and 330 MB.
 
 ## What's proved
@@ -103,8 +109,8 @@ A grid has `width × height` cells, and its rim is its first and last rows and c
   `cost × pace × roughness × noise`, if `cost × pace` is at most 10^9, roughness at most 1,000 and the
   time at most 2^62.
 - No front is passed over. Its cell went to one that arrived no later, or its region was full by then.
-- Cells are claimed in the stated order: by time, then by seed, and then by cell. A front that has set
-  out, whose cell is free and whose region has room, never waits for one that's later in that order.
+- Cells are claimed in order of time. A front that has set out, whose cell is free and whose region has
+  room, never waits for one that's later in the stated order: by time, then by seed, and then by cell.
 - A seed that's overtaken before its start time never grows, and no seed grows early.
 
 **When `grow` fails.** It never returns a map for a seed that isn't on a cell, or for bad noise, and it

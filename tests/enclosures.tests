@@ -1,4 +1,4 @@
-import territories { Atlas, Enclave, Network, Pocket, Seed, grow }
+import territories { Atlas, Enclave, Link, Network, Pocket, Seed, grow }
 import ./layouts { Layout, mesh, settled }
 import ./pictures { Kind, painted }
 import ./worlds { World, busy_world, grown, layout_of }
@@ -46,6 +46,13 @@ test "an enclave's host is the innermost region around it, even across unclaimed
 
   expect atlas.enclaves().map(enclave => (enclave.seed, enclave.host))
     == [(1, 0), (2, 1), (3, 0), (4, 0)]
+}
+
+test "with no rim, all free land beside a region is a pocket, and no region is an enclave" {
+  network = Network.new(3, [Link { a: 0, b: 1 }, Link { a: 1, b: 2 }])
+  seeds = [0, 1].map(cell => Seed { cell, kind: Kind.walker, max_cells: 1 })
+  atlas = grow(network, seeds, (_, _) => 1)
+  expect atlas.pockets() == [Pocket { cells: [2], neighbors: [1] }] and atlas.enclaves().is_empty()
 }
 
 // Returns the cells that can be reached from `first` without leaving the open ones.

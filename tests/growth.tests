@@ -149,6 +149,10 @@ test "a region with room for one of two cells takes the one with the lower numbe
   expect draw(grow(row(5), [Seed { ..walker(2), max_cells: 2 }], one_tick)) == ".aa.."
 }
 
+test "when crossings are free, a tie is among the cells that have been reached so far" {
+  expect grow(row(5), [walker(2)], (_, _) => 0).regions() == [[2, 1, 0, 3, 4]]
+}
+
 test "a cell that a full region was about to reach goes to the next front" {
   seeds = [Seed { ..walker(1), max_cells: 2 }, Seed { ..walker(3), pace: 50 }]
   atlas = grow(row(4), seeds, one_tick)
