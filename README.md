@@ -130,9 +130,9 @@ it always returns a map, for any network and any number of seeds, if costs are a
 
 **Where the proofs stop.** Those of `grow` are checked for kinds that are Ints, with a cost function that
 reads an arbitrary table (proved.stet), and for the demo's. That it always returns a map, and never
-panics, is proved for the table alone, since your own cost function could panic. The other calls are
-proved right whenever they return. No proof covers running out of memory, and all rely on the claims of
-Stet's own libraries.
+panics, is proved for the table alone, since your own cost function could panic. What's said above of the
+other calls is proved whenever they return. No proof covers running out of memory, and all rely on the
+claims of Stet's own libraries.
 
 ## What's only tested
 - `enclaves` is compared with a slow model, on thousands of small networks and on meshes of up to 144
