@@ -1,30 +1,31 @@
 # Notes
 
 ## Open questions about the spec
-- **Is a seed overtaken if a front reaches its cell at exactly its start time?** The spec only covers
-  "before". Here that's a tie like any other, so the seed that's listed first gets the cell.
-- **What is an "enclosed pocket"?** It could be unclaimed land or a surrounded region, so both are
-  reported, as pockets and enclaves. A network has no outside of its own, so the caller names its rim.
-- **What's enclosed where there's no path to the rim,** as on a globe, on an island with no links to the
-  rest, or when the caller leaves the rim out? Here every unclaimed area that touches a region is then a
-  pocket, even most of the globe, and no region is an enclave, even one that lies wholly inside another.
-  The alternative is to treat the largest side as the outside.
-- **Is a size limit a count or an area?** Here it's a count of cells, including the seed's own.
+None.
 
 ## Rules that must always hold
 1. Every region is in one piece, joined to its seed through its own cells.
-2. No region has more cells than its limit.
-3. A cell goes to the first front to reach it whose region still has room, and never changes hands.
-   Ties go to the seed that's listed first, and then to the cell with the lowest number.
+2. At every moment, a region is within its cell limit and its area limit, and its area is the sum of its
+   cells' areas. Its seed's own cell counts towards both limits.
+3. A cell goes to the first front to reach it whose region isn't full and has room for all of it, and never
+   changes hands. Ties go to the seed that's listed first, and then to the cell with the lowest number.
 4. A seed that's overtaken before its start time never grows, and no seed grows early.
-5. No front crosses a barrier, and each crossing takes the time that it costs.
-6. The map at a moment shows exactly the cells that had been claimed by then.
+5. No front crosses a barrier, and each crossing takes the time that it costs, whatever the areas are.
+6. The map at a moment shows exactly the cells that had been claimed by then, and the areas and fates
+   as they stood.
 7. Every border and pocket is reported, once, and none is made up.
 8. A map is never cut short, and is only refused over a time if a cell would really be claimed that late.
+9. Where every area is 1, an area limit gives exactly the map and the fates that the same cell limit gives.
+10. A seed that isn't full is held back from the tick at which one of its fronts is first turned away from
+    a free cell that doesn't fit. Nothing else holds it back.
 
 ## Other rules
+- A front that reaches a seed's cell at exactly its start time is in an ordinary tie with it.
+- Enclosed free land is reported as a pocket, and an enclosed region as an enclave. The caller names the rim.
+- Where there's no path to a rim, all free land that touches a region is a pocket, and no region is an enclave.
+- Giving areas to a network that has some replaces them. The network that they're given to isn't changed.
 - A seed claims its own cell without a crossing, so it does so even if every way into it is a barrier.
-- A seed with a limit of 0 claims nothing, and its fate is `:full`.
+- A seed with either limit at 0 claims nothing, and its fate is `:full`.
 - A crossing may cost 0. A tie within one region is then settled among the cells reached so far.
 - If a region reaches a cell by two ways at once, `from` is the neighbor with the lower number.
 - If several regions could go on past the last tick, `:time_overflow` names the one that could do so
