@@ -93,10 +93,10 @@ fn link_count(width: Size, height: Size, even_rows: [Offset], odd_rows: [Offset]
   count
 }
 
-// Whether a network has a grid's number of cells, and its rim.
+// Whether a network has a grid's number of cells and its rim, and an area of 1 for each cell.
 spec fn has_grid_cells(network: Network, width: Int, height: Int) -> Bool {
   network.cell_count == width * height and every cell in 0..network.cell_count {
-    network.is_rim(cell) == is_on_edge(cell, width, height)
+    network.is_rim(cell) == is_on_edge(cell, width, height) and network.area(cell) == 1
   }
 }
 

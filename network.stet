@@ -24,9 +24,30 @@ NetworkError is Shown {
   }
 }
 
+// How much a cell holds of whatever a region is limited in, such as land or people.
+pub type Area = Int where it >= 0
+
+// `negative_area` holds a cell.
+pub type AreaError = wrong_area_count | negative_area(Size) | area_overflow
+
+AreaError is Shown {
+  fn text(self) -> Text {
+    match self {
+      :wrong_area_count => "there has to be one area for each cell"
+      :negative_area(cell) => "the area of cell {cell} is negative"
+      :area_overflow => "the areas add up to more than an Int can hold"
+    }
+  }
+}
+
 // Cells are numbered from 0. Copies of a network share its tables, so they cost nothing.
-pub type Network { pub readonly cell_count: Size, tables: Frozen<Tables> }
-  where cell_count == tables.adjacency.graph.node_count
+pub type Network {
+  pub readonly cell_count: Size,
+  tables: Frozen<Tables>,
+  // Without these, every cell's area is 1.
+  areas: Frozen<List<Area>>? = none,
+} where cell_count == tables.adjacency.graph.node_count
+  claim if @areas is some(areas) { areas.size == @cell_count and areas.sum() <= Int.max_value() }
 
 type Tables { adjacency: graph.Network, lengths: List<u32>, is_rim: List<Bool> }
   where lengths.size == adjacency.edge_count, is_rim.size == adjacency.graph.node_count
@@ -54,6 +75,10 @@ pub fn Network.new(cell_count: Size, links: [Link], rim: [Int] = []) -> Network 
   claim if succeeds { result.cell_count == cell_count }
   claim if succeeds {
     every cell in 0..cell_count { result.is_rim(cell) == rim.has(cell) }
+  }
+
+  claim if succeeds {
+    every cell in 0..cell_count { result.area(cell) == 1 }
   }
 
   // Each link can be crossed in both directions, and nothing else can.
@@ -119,6 +144,40 @@ pub fn Network.new(cell_count: Size, links: [Link], rim: [Int] = []) -> Network 
   for cell in rim { is_rim[cell] = true }
   lengths = links.map(link => link.length)
   Network { cell_count, tables: Frozen.of(Tables { adjacency, lengths, is_rim }) }
+}
+
+// Returns the same network, with an area for each cell.
+pub fn Network.with_areas(self, areas: [Int]) -> Network fails AreaError {
+  claim if succeeds {
+    result.cell_count == @cell_count and identical(result.tables, @tables)
+  }
+
+  claim if succeeds {
+    every cell in 0..@cell_count { result.area(cell) == areas[cell] }
+  }
+
+  // It only refuses what it has to, and names the first fault.
+  spec is_well_formed = areas.size == @cell_count and every area in areas { area >= 0 }
+
+  claim succeeds == (is_well_formed and areas.sum() <= Int.max_value())
+  claim (fails :wrong_area_count) == (areas.size != @cell_count)
+  claim (fails :area_overflow) == (is_well_formed and areas.sum() > Int.max_value())
+  claim if fails :negative_area(cell) {
+    cell < areas.size and areas[cell] < 0 and every earlier in 0..cell { areas[earlier] >= 0 }
+  }
+
+  if areas.size != @cell_count { fail :wrong_area_count }
+  if areas.find_where(area => area < 0) is some(cell) { fail :negative_area(cell) }
+
+  var total = 0
+  for area in areas { total = total.checked_add(area) else fail :area_overflow }
+  Network { ..self, areas: Frozen.of(areas.map(area => Area(area))) }
+}
+
+pub fn Network.area(self, cell: Size) -> Area {
+  require cell < @cell_count
+
+  if @areas is some(areas) { areas[cell] } else { 1 }
 }
 
 pub fn Network.is_rim(self, cell: Size) -> Bool {

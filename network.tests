@@ -84,3 +84,33 @@ test "a grid's links are counted exactly, so that none is refused needlessly" {
   ends = List.filled_by(network.cell_count, cell => network.crossings(cell).size).sum()
   expect 2 * link_count(width, height, even_rows, odd_rows) == ends
 }
+
+test "any network can be given areas, and otherwise each is 1" {
+  plain = each(
+    Network.new(4, [Link { a: 0, b: 3 }], rim: [1]),
+    Network.square_grid(2, 2),
+    Network.hex_grid(2, 2),
+  )
+
+  areas = [7, 0, 1 << 60, 2]
+  network = plain.with_areas([9, 9, 9, 9]).with_areas(areas)
+  for cell, area in areas {
+    expect network.area(cell) == area and plain.area(cell) == 1
+    expect network.crossings(cell) == plain.crossings(cell)
+    expect network.is_rim(cell) == plain.is_rim(cell)
+  }
+}
+
+test "areas are refused for their count, then for a negative one, and then for their total" {
+  (network, huge) = (Network.new(3, []), Int.max_value())
+  expect network.with_areas([1, -1]) fails :wrong_area_count
+  expect network.with_areas([]) fails :wrong_area_count
+  expect network.with_areas([1, 1, 1, 1]) fails :wrong_area_count
+  expect network.with_areas([1, -1, -2]) fails :negative_area(1)
+  expect network.with_areas([huge, huge, -1]) fails :negative_area(2)
+  expect network.with_areas([huge, 1, 0]) fails :area_overflow
+  expect network.with_areas([huge, huge, huge]) fails :area_overflow
+  expect network.with_areas([huge, 0, 0]).area(0) == huge
+}
+
+expect Network.new(0, []).with_areas([]).cell_count == 0

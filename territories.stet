@@ -14,6 +14,8 @@ pub type Network = network.Network
 pub type Link = network.Link
 pub type Crossing = network.Crossing
 pub type NetworkError = network.NetworkError
+pub type Area = network.Area
+pub type AreaError = network.AreaError
 
 pub type Seed<Kind: Owned> = seed.Seed<Kind>
 pub type Pace = seed.Pace
