@@ -1,6 +1,6 @@
 // The result of growing: who holds each cell, and since when.
 
-part areas, borders, enclosures
+part borders, enclosures, stretches
 
 import graph
 import ./network { Crossing, Network }

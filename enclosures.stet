@@ -14,13 +14,15 @@ Pocket is Shown {
 // lowest cell. Barriers play no part, so a lake that no grower can enter is a pocket too.
 pub fn Atlas.pockets(self) -> List<Pocket> {
   // No pocket is made up.
-  claim every pocket in result { @is_area(pocket) and @is_enclosed(pocket) }
+  claim every pocket in result { @is_stretch(pocket) and @is_enclosed(pocket) }
 
-  // None is missed: each unclaimed cell is in an area, which is reported if it's enclosed.
+  // None is missed: each unclaimed cell is in a stretch, which is reported if it's enclosed.
   claim every cell in 0..@network.cell_count {
     if not @is_claimed(cell) {
-      any area: Pocket {
-        @is_area(area) and area.cells.has(cell) and (result.has(area) or not @is_enclosed(area))
+      any stretch: Pocket {
+        @is_stretch(stretch)
+          and stretch.cells.has(cell)
+          and (result.has(stretch) or not @is_enclosed(stretch))
       }
     }
   }
@@ -29,46 +31,49 @@ pub fn Atlas.pockets(self) -> List<Pocket> {
   claim are_apart_and_in_order(result)
   claim terminates
 
-  @unclaimed_areas().filter(area => not area.neighbors.is_empty() and not @has_rim(area.cells))
+  @unclaimed_stretches()
+    .filter(stretch => not stretch.neighbors.is_empty() and not @has_rim(stretch.cells))
 }
 
 fn Atlas.has_rim(self, cells: [Size]) -> Bool { cells.any(cell => @network.is_rim(cell)) }
 
-// Divides all the unclaimed cells into connected areas, whether or not they're enclosed.
-fn Atlas.unclaimed_areas(self) -> List<Pocket> {
-  claim every area in result { @is_area(area) }
+// Divides all the unclaimed cells into connected stretches, whether or not they're enclosed.
+fn Atlas.unclaimed_stretches(self) -> List<Pocket> {
+  claim every stretch in result { @is_stretch(stretch) }
   claim every cell in 0..@network.cell_count {
-    @is_claimed(cell) or any area in result { area.cells.has(cell) }
+    @is_claimed(cell) or any stretch in result { stretch.cells.has(cell) }
   }
 
   claim are_apart_and_in_order(result)
   claim terminates
 
-  var areas = List<Pocket>(), is_seen = List.filled(@network.cell_count, false)
+  var stretches = List<Pocket>(), is_seen = List.filled(@network.cell_count, false)
   for first in 0..@network.cell_count {
-    // The marked cells are those of the areas found so far, which are whole, apart and in order.
-    invariant @marks_whole_areas(is_seen)
+    // The marked cells are those of the stretches found so far, which are whole, apart and in
+    // order.
+    invariant @marks_whole_stretches(is_seen)
     invariant every cell in 0..first { is_seen[cell] or @is_claimed(cell) }
     invariant every cell in 0..@network.cell_count {
-      is_seen[cell] == any area in areas { area.cells.has(cell) }
+      is_seen[cell] == any stretch in stretches { stretch.cells.has(cell) }
     }
 
-    invariant every area in areas { @is_area(area) and area.cells[0] < first }
+    invariant every stretch in stretches { @is_stretch(stretch) and stretch.cells[0] < first }
 
-    // A new area has only unmarked cells, so it overlaps none of these, and `first` is its lowest.
-    invariant are_apart_and_in_order(areas)
+    // A new stretch has only unmarked cells, so it overlaps none of these, and `first` is its
+    // lowest.
+    invariant are_apart_and_in_order(stretches)
 
-    if not is_seen[first] and not @is_claimed(first) { areas.push(@flood(first, edit is_seen)) }
+    if not is_seen[first] and not @is_claimed(first) { stretches.push(@flood(first, edit is_seen)) }
   }
 
-  areas
+  stretches
 }
 
 fn Atlas.flood(self, first: Size, edit is_seen: [Bool]) -> Pocket {
-  proved require @marks_whole_areas(is_seen)
+  proved require @marks_whole_stretches(is_seen)
   proved require @is_unclaimed(first) and not is_seen[first]
-  claim @is_area(result) and result.cells.has(first)
-  claim @marks_whole_areas(is_seen)
+  claim @is_stretch(result) and result.cells.has(first)
+  claim @marks_whole_stretches(is_seen)
   claim every cell in result.cells { not (old is_seen)[cell] }
   claim every cell, is_marked in is_seen {
     is_marked == ((old is_seen)[cell] or result.cells.has(cell))
@@ -119,7 +124,8 @@ fn Atlas.flood(self, first: Size, edit is_seen: [Bool]) -> Pocket {
     }
   }
 
-  // A link can't lead into an earlier area, since that area would then have spread back along it.
+  // A link can't lead into an earlier stretch, since that stretch would then have spread back along
+  // it.
   prove every cell in cells {
     every exit in 0..@network.exit_count(cell) {
       not (old is_seen)[@network.crossing(cell, exit).to]
@@ -130,25 +136,25 @@ fn Atlas.flood(self, first: Size, edit is_seen: [Bool]) -> Pocket {
 
   spec route = cells
   cells.sort_by_int(cell => cell)
-  area = Pocket { cells, neighbors: neighbors.keys().sorted() }
-  prove every cell in route { area.cells.has(cell) }
-  prove every cell in area.cells { route.has(cell) }
-  prove every seed in neighbors { area.neighbors.has(seed) }
+  stretch = Pocket { cells, neighbors: neighbors.keys().sorted() }
+  prove every cell in route { stretch.cells.has(cell) }
+  prove every cell in stretch.cells { route.has(cell) }
+  prove every seed in neighbors { stretch.neighbors.has(seed) }
   prove every cell in 0..is_seen.size {
-    if @is_noted(cell, is_seen, neighbors) and not (old is_seen)[cell] { @is_listed(cell, area) }
+    if @is_noted(cell, is_seen, neighbors) and not (old is_seen)[cell] { @is_listed(cell, stretch) }
   }
 
   prove every cell in route {
     every exit in 0..@network.exit_count(cell) {
-      @is_listed(@network.crossing(cell, exit).to, area)
+      @is_listed(@network.crossing(cell, exit).to, stretch)
     }
   }
 
-  prove every cell in area.cells {
+  prove every cell in stretch.cells {
     @has_looked(cell, @network.exit_count(cell), is_seen, neighbors)
   }
 
-  area
+  stretch
 }
 
 // A region whose every way to the rim leads through the region of `host`.
@@ -174,21 +180,21 @@ pub fn Atlas.enclaves(self) -> List<Enclave> {
   enclaves
 }
 
-// Says what touches what. The nodes are the regions, then the unclaimed areas, and last the
+// Says what touches what. The nodes are the regions, then the unclaimed stretches, and last the
 // outside.
 fn Atlas.contacts(self) -> graph.Graph {
-  areas = @unclaimed_areas()
-  outside = @sizes.size + areas.size
+  stretches = @unclaimed_stretches()
+  outside = @sizes.size + stretches.size
   var touching = List.filled(outside + 1, List<Int>())
   for border in @borders() { join(edit touching, border.a, border.b) }
   for seed, cells in @regions() {
     if @has_rim(cells) { join(edit touching, seed, outside) }
   }
 
-  for index, area in areas {
+  for index, stretch in stretches {
     node = @sizes.size + index
-    for seed in area.neighbors { join(edit touching, node, seed) }
-    if @has_rim(area.cells) { join(edit touching, node, outside) }
+    for seed in stretch.neighbors { join(edit touching, node, seed) }
+    if @has_rim(stretch.cells) { join(edit touching, node, outside) }
   }
 
   graph.Graph.of_lists(touching)

@@ -2,29 +2,29 @@
 part of atlas
 
 // Whether these cells are one whole stretch of unclaimed land, with just the regions that touch it.
-spec fn Atlas.is_area(self, area: Pocket) -> Bool {
-  not area.cells.is_empty()
-    and is_ascending(area.cells)
-    and is_ascending(area.neighbors)
-    and (every cell in area.cells { @is_unclaimed(cell) })
-    and @is_in_one_piece(area.cells)
-    and (every seed in area.neighbors { @touches(seed, area.cells) })
-    and every cell in area.cells {
+spec fn Atlas.is_stretch(self, stretch: Pocket) -> Bool {
+  not stretch.cells.is_empty()
+    and is_ascending(stretch.cells)
+    and is_ascending(stretch.neighbors)
+    and (every cell in stretch.cells { @is_unclaimed(cell) })
+    and @is_in_one_piece(stretch.cells)
+    and (every seed in stretch.neighbors { @touches(seed, stretch.cells) })
+    and every cell in stretch.cells {
       every exit in 0..@network.exit_count(cell) {
-        @is_listed(@network.crossing(cell, exit).to, area)
+        @is_listed(@network.crossing(cell, exit).to, stretch)
       }
     }
 }
 
-// Whether an area lists a cell's owner, or the cell itself if it has none.
-spec fn Atlas.is_listed(self, cell: Size, area: Pocket) -> Bool {
-  if @holder(cell) is some(seed) { area.neighbors.has(seed) } else { area.cells.has(cell) }
+// Whether a stretch lists a cell's owner, or the cell itself if it has none.
+spec fn Atlas.is_listed(self, cell: Size, stretch: Pocket) -> Bool {
+  if @holder(cell) is some(seed) { stretch.neighbors.has(seed) } else { stretch.cells.has(cell) }
 }
 
-// Whether an area touches a region, and has no cell on the rim.
-spec fn Atlas.is_enclosed(self, area: Pocket) -> Bool {
-  area.neighbors.size > 0
-    and every cell in area.cells { cell < @network.cell_count and not @network.is_rim(cell) }
+// Whether a stretch touches a region, and has no cell on the rim.
+spec fn Atlas.is_enclosed(self, stretch: Pocket) -> Bool {
+  stretch.neighbors.size > 0
+    and every cell in stretch.cells { cell < @network.cell_count and not @network.is_rim(cell) }
 }
 
 spec fn Atlas.is_unclaimed(self, cell: Int) -> Bool {
@@ -57,11 +57,11 @@ spec fn is_ascending(numbers: [Size]) -> Bool {
   }
 }
 
-spec fn are_apart_and_in_order(areas: [Pocket]) -> Bool {
-  every j, later in areas {
+spec fn are_apart_and_in_order(stretches: [Pocket]) -> Bool {
+  every j, later in stretches {
     every i in 0..j {
-      (areas[i].cells.first() else 0) < (later.cells.first() else 0)
-        and every cell in areas[i].cells { not later.cells.has(cell) }
+      (stretches[i].cells.first() else 0) < (later.cells.first() else 0)
+        and every cell in stretches[i].cells { not later.cells.has(cell) }
     }
   }
 }
@@ -69,7 +69,7 @@ spec fn are_apart_and_in_order(areas: [Pocket]) -> Bool {
 // The rest describe a search that's under way.
 
 // Whether no link joins a marked cell to an unclaimed one that isn't marked.
-spec fn Atlas.marks_whole_areas(self, is_seen: [Bool]) -> Bool {
+spec fn Atlas.marks_whole_stretches(self, is_seen: [Bool]) -> Bool {
   is_seen.size == @network.cell_count and every cell in 0..is_seen.size {
     if is_seen[cell] {
       @is_unclaimed(cell) and every exit in 0..@network.exit_count(cell) {
