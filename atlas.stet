@@ -3,7 +3,7 @@
 part borders, enclosures, stretches
 
 import graph
-import ./network { Crossing, Network }
+import ./network { Area, Crossing, Network }
 
 // A seed's front reaches a cell. `from` is the cell that it came from, or none at the seed itself.
 pub data Arrival { time: Int, seed: Size, cell: Size, from: Size? }
@@ -21,10 +21,13 @@ pub type Atlas {
   pub readonly history: List<Arrival>,
   // How many cells each seed holds.
   pub readonly sizes: List<Size>,
+  // The area that each seed holds.
+  pub readonly areas: List<Area>,
   // Where each cell is in the history.
   positions: List<u32?>,
 }
   claim @sizes.size == @origins.size and @positions.size == @network.cell_count
+  claim @areas.size == @origins.size
 
   // The positions and the history agree, so no cell is claimed twice.
   claim every i, arrival in @history {
@@ -44,6 +47,9 @@ pub type Atlas {
   claim every seed, origin in @origins {
     if origin.max_cells is some(limit) { @sizes[seed] <= limit }
   }
+
+  // A region's area is the sum of its cells' areas.
+  claim every seed, area in @areas { area == area_won(@network, @history, seed) }
 
   // Each cell is its seed's own, or is linked to an earlier cell of the same region. So following
   // `from` always leads back to the seed, without leaving the region.
@@ -70,6 +76,11 @@ pub type Atlas {
     every j in 0..i { @history[j].time <= later.time }
   }
 
+// The area that a seed gained by these arrivals.
+spec fn area_won(network: Network, arrivals: [Arrival], seed: Int) -> Int {
+  arrivals.sum(arrival => if arrival.seed == seed { network.area_or_zero(arrival.cell) } else { 0 })
+}
+
 internal fn Atlas.blank(network: Network, origins: [Origin]) -> Atlas {
   claim identical(result.network, network)
     and result.origins == origins
@@ -80,6 +91,7 @@ internal fn Atlas.blank(network: Network, origins: [Origin]) -> Atlas {
     origins,
     history: [],
     sizes: List.filled(origins.size, 0),
+    areas: List.filled(origins.size, 0),
     positions: List.filled(network.cell_count, none),
   }
 }
@@ -95,6 +107,7 @@ internal fn Atlas.record(edit self, arrival: Arrival) {
   @positions[arrival.cell] = u32(@history.size)
   @history.push(arrival)
   @sizes[arrival.seed] += 1
+  @areas[arrival.seed] += @network.area(arrival.cell)
 }
 
 internal spec fn Atlas.unclaimed_count(self) -> Int {

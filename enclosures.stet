@@ -2,12 +2,14 @@
 part of atlas
 
 // Unclaimed cells that are linked to each other, and the seeds whose regions touch them. Both lists
-// are in ascending order.
-pub data Pocket { cells: List<Size>, neighbors: List<Size> }
+// are in ascending order. `area` is the sum of the cells' areas.
+pub data Pocket { cells: List<Size>, neighbors: List<Size>, area: Area }
 
 // Other packages can't print a record that holds a list, unless it has a line like this.
 Pocket is Shown {
-  fn text(self) -> Text { "Pocket \{ cells: {@cells}, neighbors: {@neighbors} }" }
+  fn text(self) -> Text {
+    "Pocket \{ cells: {@cells}, neighbors: {@neighbors}, area: {@area} }"
+  }
 }
 
 // Returns each stretch of unclaimed cells that regions have cut off from the rim, in order of its
@@ -136,7 +138,8 @@ fn Atlas.flood(self, first: Size, edit is_seen: [Bool]) -> Pocket {
 
   spec route = cells
   cells.sort_by_int(cell => cell)
-  stretch = Pocket { cells, neighbors: neighbors.keys().sorted() }
+  area = cells.sum(cell => @network.area(cell))
+  stretch = Pocket { cells, neighbors: neighbors.keys().sorted(), area }
   prove every cell in route { stretch.cells.has(cell) }
   prove every cell in stretch.cells { route.has(cell) }
   prove every seed in neighbors { stretch.neighbors.has(seed) }

@@ -180,6 +180,11 @@ pub fn Network.area(self, cell: Size) -> Area {
   if @areas is some(areas) { areas[cell] } else { 1 }
 }
 
+// The same as `area`, but it's 0 for a number that isn't a cell.
+pub spec fn Network.area_or_zero(self, cell: Int) -> Int {
+  if 0 <= cell < @cell_count { @area(cell) } else { 0 }
+}
+
 pub fn Network.is_rim(self, cell: Size) -> Bool {
   require cell < @cell_count
 

@@ -1,12 +1,14 @@
 // The definitions that the claims about pockets are written in.
 part of atlas
 
-// Whether these cells are one whole stretch of unclaimed land, with just the regions that touch it.
+// Whether these cells are one whole stretch of unclaimed land, with its area and just the regions
+// that touch it.
 spec fn Atlas.is_stretch(self, stretch: Pocket) -> Bool {
   not stretch.cells.is_empty()
     and is_ascending(stretch.cells)
     and is_ascending(stretch.neighbors)
     and (every cell in stretch.cells { @is_unclaimed(cell) })
+    and stretch.area == stretch.cells.sum(cell => @network.area_or_zero(cell))
     and @is_in_one_piece(stretch.cells)
     and (every seed in stretch.neighbors { @touches(seed, stretch.cells) })
     and every cell in stretch.cells {

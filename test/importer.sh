@@ -38,7 +38,7 @@ fn main() {
   Console.print("{seeds[0]}")  // Seed { cell: 0, kind: Crystal { angle: 0 }, pace: 1, start: 0, max_cells: some(1), roughness: 0 }
   Console.print("{atlas.history[..1]}")  // [Arrival { time: 0, seed: 0, cell: 0, from: none }]
   Console.print("{atlas.borders()}")  // [Border { a: 0, b: 1, crossings: [Crossing { from: 0, to: 1, link: 0, length: 7 }] }]
-  Console.print("{atlas.pockets()}")  // [Pocket { cells: [2], neighbors: [1] }]
+  Console.print("{atlas.pockets()}")  // [Pocket { cells: [2], neighbors: [1], area: 1 }]
   Console.print("{atlas.enclaves()}")  // [Enclave { seed: 1, host: 0 }]
   _ = Network.new(1, links) catch problem {
     Console.print("{problem}")  // link 0 names a cell that isn't in the network

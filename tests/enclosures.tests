@@ -10,15 +10,17 @@ test "a pocket can be inside one region, or between several" {
     "aaacccc",
   ])
 
-  expect atlas.pockets()
-    == [Pocket { cells: [8], neighbors: [0] }, Pocket { cells: [10, 11], neighbors: [0, 1, 2] }]
+  expect atlas.pockets() == [
+    Pocket { cells: [8], neighbors: [0], area: 1 },
+    Pocket { cells: [10, 11], neighbors: [0, 1, 2], area: 2 },
+  ]
 }
 
 test "a pocket can close and later fill" {
   seeds = [Seed { cell: 0, kind: Kind.walker }]
   atlas = grow(Network.square_grid(3, 3), seeds, (_, step) => if step.to == 4 { 50 } else { 1 })
   for time in [3, 50] {
-    expect atlas.at(time).pockets() == [Pocket { cells: [4], neighbors: [0] }]
+    expect atlas.at(time).pockets() == [Pocket { cells: [4], neighbors: [0], area: 1 }]
   }
 
   for time in [2, 51] { expect atlas.at(time).pockets().is_empty() }
@@ -52,7 +54,8 @@ test "with no rim, all free land beside a region is a pocket, and no region is a
   network = Network.new(3, [Link { a: 0, b: 1 }, Link { a: 1, b: 2 }])
   seeds = [0, 1].map(cell => Seed { cell, kind: Kind.walker, max_cells: 1 })
   atlas = grow(network, seeds, (_, _) => 1)
-  expect atlas.pockets() == [Pocket { cells: [2], neighbors: [1] }] and atlas.enclaves().is_empty()
+  expect atlas.pockets() == [Pocket { cells: [2], neighbors: [1], area: 1 }]
+    and atlas.enclaves().is_empty()
 }
 
 // Returns the cells that can be reached from `first` without leaving the open ones.
@@ -81,7 +84,11 @@ fn modeled_pockets(layout: Layout, atlas: Atlas) -> List<Pocket> {
     }
 
     if neighbors.size > 0 and layout.rim.all(cell => not cells.has(cell)) {
-      pockets.push_unique(Pocket { cells: cells.keys().sorted(), neighbors: neighbors.sorted() })
+      pockets.push_unique(Pocket {
+        cells: cells.keys().sorted(),
+        neighbors: neighbors.sorted(),
+        area: cells.keys().sum(cell => if layout.areas is some(areas) { areas[cell] } else { 1 }),
+      })
     }
   }
 

@@ -3,14 +3,15 @@ import random
 import territories { Atlas, Link, Network, Seed, grow }
 
 // What a network is built from. The models read this, so they don't rely on the network's tables.
-pub data Layout { cell_count: Size, links: List<Link>, rim: List<Int> }
+pub data Layout { cell_count: Size, links: List<Link>, rim: List<Int>, areas: List<Int>? = none }
 
 pub fn network_of(layout: Layout) -> Network {
-  Network.new(layout.cell_count, layout.links, layout.rim)
+  network = Network.new(layout.cell_count, layout.links, layout.rim)
+  if layout.areas is some(areas) { network.with_areas(areas) } else { network }
 }
 
 // Returns a mesh of up to 144 cells. It's a grid with some diagonals, some missing links and a few
-// long ones, whose lengths all differ.
+// long ones, whose lengths all differ. Half of the meshes have areas.
 pub fn mesh(number: Int) -> Layout {
   var rng = random.new(number)
   (width, height) = (rng.between(3, 12), rng.between(3, 12))
@@ -30,6 +31,10 @@ pub fn mesh(number: Int) -> Layout {
   }
 
   rng.shuffle(edit layout.links)
+  if rng.chance(0.5) {
+    layout.areas = List.filled_by(layout.cell_count, _ => rng.below(50))
+  }
+
   layout
 }
 

@@ -1,5 +1,5 @@
 import territories { Arrival }
-import ./worlds { World, busy_world, cell_count, grown, modeled }
+import ./worlds { World, busy_world, cell_count, grown, modeled, modeled_area, uneven_world }
 
 fn expect_modeled_growth(world: World) {
   atlas = grown(world)
@@ -12,6 +12,7 @@ fn expect_modeled_growth(world: World) {
   for seed, plant in world.plants {
     cells = history.filter(past => past.seed == seed).map(past => past.cell)
     expect atlas.regions()[seed] == cells and atlas.sizes[seed] == cells.size
+    expect atlas.areas[seed] == modeled_area(world, history, seed)
     match atlas.fate(seed) {
       :full => expect plant.max_cells == cells.size
       :has_room => expect 0 < cells.size < (plant.max_cells else cell_count + 1)
@@ -25,6 +26,10 @@ test "growth agrees with the model" (world: World) { expect_modeled_growth(world
 
 test "growth agrees with the model in busy worlds" {
   for number in 0..2000 { expect_modeled_growth(busy_world(number)) }
+}
+
+test "growth agrees with the model in uneven worlds" {
+  for number in 0..2000 { expect_modeled_growth(uneven_world(number)) }
 }
 
 test "a map is only refused if one of its own times is too large for an Int" {

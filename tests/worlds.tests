@@ -28,6 +28,7 @@ pub data World {
   plants: List<Plant>,
   rim: List<Cell>,
   noise: [Quarters; cell_count],
+  areas: [Small; cell_count]? = none,
 }
 
 pub fn layout_of(world: World) -> Layout {
@@ -35,6 +36,7 @@ pub fn layout_of(world: World) -> Layout {
     cell_count,
     links: world.roads.map(road => Link { a: road.a, b: road.b, length: road.length }),
     rim: world.rim.map(cell => Int(cell)),
+    areas: world.areas.map(areas => areas.map(area => Int(area))),
   }
 }
 
@@ -58,6 +60,14 @@ pub fn grown(world: World, epoch: Int = 0) -> Atlas {
     },
     noise: world.noise.map(quarters => F64(quarters) / 4.0),
   )
+}
+
+fn area_of(world: World, cell: Size) -> Int {
+  if world.areas is some(areas) { areas[cell] } else { 1 }
+}
+
+pub fn modeled_area(world: World, history: [Arrival], seed: Size) -> Int {
+  history.filter(past => past.seed == seed).sum(past => area_of(world, past.cell))
 }
 
 // For each cell that's claimed, this lists every possible move afresh and takes the first.
@@ -125,6 +135,13 @@ pub fn busy_world(number: Int) -> World {
   for _ in 0..rng.below(3) { world.rim.push(rng.below(cell_count)) }
   for edit quarters in world.noise { quarters = rng.below(5) }
   world
+}
+
+// A busy world whose cells differ in area.
+pub fn uneven_world(number: Int) -> World {
+  var rng = random.new(-1 - number), areas: [Small; cell_count] = [0; cell_count]
+  for edit area in areas { area = rng.below(4) }
+  World { ..busy_world(number), areas }
 }
 
 fn small_or_none(edit rng: random.Rng) -> Small? {
