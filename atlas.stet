@@ -12,7 +12,7 @@ pub data Arrival { time: Int, seed: Size, cell: Size, from: Size? }
 pub type Fate = waiting | overtaken(Size) | has_room | full
 
 // What an atlas needs to know of a seed.
-internal data Origin { cell: Size, max_cells: Size? }
+internal data Origin { cell: Size, max_cells: Size?, max_area: Area? }
 
 pub type Atlas {
   pub readonly network: Network,
@@ -50,6 +50,17 @@ pub type Atlas {
 
   // A region's area is the sum of its cells' areas.
   claim every seed, area in @areas { area == area_won(@network, @history, seed) }
+
+  // No region has more area than its limit, or took a cell once it had reached that.
+  claim every seed, origin in @origins {
+    if origin.max_area is some(limit) { @areas[seed] <= limit }
+  }
+
+  claim every i, arrival in @history {
+    if @origins[arrival.seed].max_area is some(limit) {
+      area_won(@network, @history[..i], arrival.seed) < limit
+    }
+  }
 
   // Each cell is its seed's own, or is linked to an earlier cell of the same region. So following
   // `from` always leads back to the seed, without leaving the region.
@@ -99,6 +110,7 @@ internal fn Atlas.blank(network: Network, origins: [Origin]) -> Atlas {
 internal fn Atlas.record(edit self, arrival: Arrival) {
   proved require @adjoins(arrival)
   proved require not @is_claimed(arrival.cell) and not @is_full(arrival.seed)
+  proved require @fits(arrival.seed, arrival.cell)
   proved require every earlier in @history { earlier.time <= arrival.time }
   claim @history == old @history + [arrival]
   claim @unclaimed_count() == (old self).unclaimed_count() - 1
@@ -138,23 +150,47 @@ internal spec fn Atlas.had_claimed(self, cell: Int, count: Int) -> Bool {
 
 // Whether a cell is taken, or a seed has no room for it.
 internal spec fn Atlas.is_closed_to(self, seed: Size, cell: Size) -> Bool {
-  seed < @origins.size and cell < @network.cell_count and (@is_full(seed) or @is_claimed(cell))
+  seed < @origins.size
+    and cell < @network.cell_count
+    and (@is_full(seed) or @is_claimed(cell) or not @fits(seed, cell))
 }
 
-internal fn Atlas.has_limit(self, seed: Size) -> Bool { @origins[seed].max_cells is not none }
+internal fn Atlas.has_limit(self, seed: Size) -> Bool {
+  @origins[seed].max_cells is not none or @origins[seed].max_area is not none
+}
 
 internal fn Atlas.is_full(self, seed: Size) -> Bool {
   require seed < @origins.size
-  claim result == (@origins[seed].max_cells == @sizes[seed])
+  claim result
+    == (@origins[seed].max_cells == @sizes[seed] or @origins[seed].max_area == @areas[seed])
   claim never panics
 
-  @origins[seed].max_cells is some(limit) and @sizes[seed] >= limit
+  (@origins[seed].max_cells is some(max_cells) and @sizes[seed] >= max_cells)
+    or (@origins[seed].max_area is some(max_area) and @areas[seed] >= max_area)
+}
+
+// Whether all of a cell fits in what's left of a seed's area limit.
+internal fn Atlas.fits(self, seed: Size, cell: Size) -> Bool {
+  require seed < @origins.size, cell < @network.cell_count
+  claim result == @fitted(seed, cell, @history.size)
+  claim never panics
+
+  @origins[seed].max_area is not some(limit) or @network.area(cell) <= limit - @areas[seed]
+}
+
+// Whether it did so when `count` cells had been claimed.
+internal spec fn Atlas.fitted(self, seed: Int, cell: Int, count: Int) -> Bool {
+  0 <= seed < @origins.size
+    and 0 <= count <= @history.size
+    and (@origins[seed].max_area is not some(limit)
+      or area_won(@network, @history[..count], seed) + @network.area_or_zero(cell) <= limit)
 }
 
 // A seed with a limit of 0 is full from the outset.
 pub fn Atlas.fate(self, seed: Size) -> Fate {
   require seed < @sizes.size
-  claim (result == :full) == (@origins[seed].max_cells == @sizes[seed])
+  claim (result == :full)
+    == (@origins[seed].max_cells == @sizes[seed] or @origins[seed].max_area == @areas[seed])
   claim match result {
     :full => true
     :has_room => @sizes[seed] > 0

@@ -133,7 +133,9 @@ spec fn has_run_its_course<Kind: Owned>(
 ) -> Bool {
   atlas.origins.size == seeds.size
     and (every index, seed in seeds {
-      atlas.origins[index].max_cells == seed.max_cells and had_its_turn(sprout(seeds, index), atlas)
+      atlas.origins[index].max_cells == seed.max_cells
+        and atlas.origins[index].max_area == seed.max_area
+        and had_its_turn(sprout(seeds, index), atlas)
     })
     and every arrival in atlas.history {
       every exit in 0..atlas.network.exit_count(arrival.cell) {
@@ -149,7 +151,7 @@ spec fn had_its_turn(front: Arrival, atlas: Atlas) -> Bool {
   is_settled(front, atlas) and has_kept_its_turn(front, atlas)
 }
 
-// Whether a claimed cell's region has room, and can cross from that cell to a free one.
+// Whether a claimed cell's region isn't full, and can cross from that cell to a free one that fits.
 spec fn can_go_on<Kind: Owned>(
   atlas: Atlas,
   arrival: Arrival,

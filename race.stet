@@ -1,6 +1,6 @@
 // A map that's partly claimed, and the fronts that are still on their way.
 //
-// A cell can have several fronts, since the first one's region may be full by the time that it
+// A cell can have several fronts, since the first one's region may have no room by the time that it
 // arrives. But most can be seen to be hopeless as they set out, and leaving those out of the queue
 // saves more than half of the time that growing takes.
 
@@ -86,6 +86,7 @@ pub fn Race.advance(edit self) -> Arrival? {
 
   front = try @queue.pop(comes_before)
   if @atlas.is_claimed(front.cell) or @atlas.is_full(front.seed) { return none }
+  if not @atlas.fits(front.seed, front.cell) { return none }
   @atlas.record(front)
   front
 }
@@ -110,11 +111,12 @@ pub spec fn is_ahead(a: Arrival, b: Arrival) -> Bool {
 }
 
 // Whether a front could have claimed its cell when `count` cells had been claimed: it had set out,
-// its cell was free, and its region had room.
+// its cell was free, and its region wasn't full and had room for all of that cell.
 pub spec fn was_eligible(front: Arrival, atlas: Atlas, count: Int) -> Bool {
   (front.from is not some(from) or atlas.had_claimed(from, count))
     and not atlas.had_claimed(front.cell, count)
     and front.seed < atlas.origins.size
+    and atlas.fitted(front.seed, front.cell, count)
     and (not atlas.is_full(front.seed)
       or any i in max(count, 0)..atlas.history.size { atlas.history[i].seed == front.seed })
 }
@@ -141,13 +143,14 @@ pub spec fn is_still_to_come(front: Arrival, atlas: Atlas) -> Bool {
 }
 
 // Whether a front has had its due: its cell went to one that arrived no later, which may be itself,
-// or its region was full by the time that it arrived.
+// or its region was full by the time that it arrived, or the cell doesn't fit.
 pub spec fn is_settled(front: Arrival, atlas: Atlas) -> Bool {
   front.seed < atlas.origins.size
     and front.cell < atlas.network.cell_count
     and ((atlas.arrival(front.cell) is some(winner) and is_no_later(winner, front))
       or (atlas.is_full(front.seed)
-        and every past in atlas.history { past.seed != front.seed or past.time <= front.time }))
+        and every past in atlas.history { past.seed != front.seed or past.time <= front.time })
+      or not atlas.fits(front.seed, front.cell))
 }
 
 // Whether `front` is sure to be settled once `leader` is.

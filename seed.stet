@@ -1,5 +1,7 @@
 // Where regions start, and how long they take to move.
 
+import ./network { Area }
+
 // Times are whole ticks of any length, so that ties are exact and the same on every machine.
 pub type Cost = Int where it >= 0
 pub type Pace = Int where it >= 1
@@ -16,6 +18,8 @@ pub data Seed<Kind: Owned> {
   start: Int = 0,
   // The most cells that its region may have, including its own.
   max_cells: Size? = none,
+  // The most area that its region may have, including its own cell's.
+  max_area: Area? = none,
   // How much a cell's noise slows it. At 0.5, entering a cell takes up to half as long again.
   roughness: Roughness = 0.0,
 }

@@ -49,7 +49,9 @@ pub fn grow<Kind: Owned>(
 
   claim if succeeds {
     every index, seed in seeds {
-      result.origins[index].cell == seed.cell and result.origins[index].max_cells == seed.max_cells
+      result.origins[index].cell == seed.cell
+        and result.origins[index].max_cells == seed.max_cells
+        and result.origins[index].max_area == seed.max_area
     }
   }
 
@@ -121,7 +123,7 @@ pub fn grow<Kind: Owned>(
     }
   }
 
-  // A map is never cut short: only barriers, claimed cells and its limit stop a region.
+  // A map is never cut short: only barriers, claimed cells and its limits stop a region.
   claim if succeeds {
     every arrival in result.history { not can_go_on(result, arrival, seeds, cost) }
   }
@@ -133,7 +135,12 @@ pub fn grow<Kind: Owned>(
     fail :no_such_cell(index)
   }
 
-  origins = seeds.map(seed => Origin { cell: seed.cell, max_cells: seed.max_cells })
+  origins = seeds.map(seed => Origin {
+    cell: seed.cell,
+    max_cells: seed.max_cells,
+    max_area: seed.max_area,
+  })
+
   var race = Race.new(network, origins)
   for index, seed in seeds {
     invariant every front in race.queue.items() {
@@ -213,7 +220,7 @@ fn spread<Kind: Owned>(
   }
 }
 
-// Returns a seed whose region has room, and a way into a cell that's still free.
+// Returns a seed whose region isn't full, and has a way into a free cell that would fit.
 fn find_unfinished<Kind: Owned>(
   atlas: Atlas,
   seeds: [Seed<Kind>],
@@ -241,7 +248,9 @@ fn find_unfinished<Kind: Owned>(
       }
 
       crossing = atlas.network.crossing(cell, exit)
-      if not atlas.is_claimed(crossing.to) and cost(seeds[seed].kind, crossing) is not none {
+      if not atlas.is_claimed(crossing.to)
+          and atlas.fits(seed, crossing.to)
+          and cost(seeds[seed].kind, crossing) is not none {
         return seed
       }
     }

@@ -35,7 +35,7 @@ fn main() {
   atlas = grow(Network.new(3, links, rim: [0]), seeds, (crystal, step) => cost(crystal, step))
 
   Console.print("{links[0]}")  // Link { a: 0, b: 1, length: 7 }
-  Console.print("{seeds[0]}")  // Seed { cell: 0, kind: Crystal { angle: 0 }, pace: 1, start: 0, max_cells: some(1), roughness: 0 }
+  Console.print("{seeds[0]}")  // Seed { cell: 0, kind: Crystal { angle: 0 }, pace: 1, start: 0, max_cells: some(1), max_area: none, roughness: 0 }
   Console.print("{atlas.history[..1]}")  // [Arrival { time: 0, seed: 0, cell: 0, from: none }]
   Console.print("{atlas.borders()}")  // [Border { a: 0, b: 1, crossings: [Crossing { from: 0, to: 1, link: 0, length: 7 }] }]
   Console.print("{atlas.pockets()}")  // [Pocket { cells: [2], neighbors: [1], area: 1 }]

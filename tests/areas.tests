@@ -1,7 +1,10 @@
-import territories { Atlas, Seed, grow }
+import territories { Atlas, Network, Pocket, Seed, grow }
 import ./pictures { Kind, draw, row }
+import ./worlds { Plant, World, busy_world, cell_count, grown }
 
 fn walker(cell: Int) -> Seed<Kind> { Seed { cell, kind: :walker } }
+
+fn limited(cell: Int, max_area: Int) -> Seed<Kind> { Seed { ..walker(cell), max_area } }
 
 // Grows seeds on a row of cells with these areas, where every crossing costs 100.
 fn grow_row(areas: [Int], seeds: [Seed<Kind>]) -> Atlas {
@@ -16,4 +19,91 @@ test "a region's area is that of its cells, which don't slow it down" {
 
 test "a region can have the largest area that there is" {
   expect grow_row([Int.max_value() - 1, 1, 0], [walker(0)]).areas == [Int.max_value()]
+}
+
+test "a front can't pass a cell that doesn't fit, but the others go on" {
+  atlas = grow_row([1, 9, 2, 3, 1], [limited(2, each(7, 6))])
+  expect atlas.arrival_times() == [none, none, 0, 100, 200]
+  expect atlas.at(99).areas == [2] and atlas.at(100).areas == [5] and atlas.areas == [6]
+}
+
+test "a cell that doesn't fit stays free for a later rival" {
+  seeds = [Seed { ..limited(0, 4), pace: each(1, 5) }, Seed { ..walker(2), pace: 3 }]
+  atlas = grow_row([1, 5, 1], seeds)
+  expect draw(atlas) == "abb" and atlas.arrival_times() == [0, 300, 0] and atlas.areas == [1, 6]
+}
+
+test "a region with room for either of two cells takes the lower one, whichever limit stops it" {
+  seed = each(limited(1, 5), Seed { ..limited(1, 100), max_cells: 2 })
+  atlas = grow_row([3, 1, 3], [seed])
+  expect atlas.regions() == [[1, 0]] and atlas.areas == [4]
+}
+
+test "a seed whose own cell doesn't fit never grows" {
+  atlas = grow_row([5, 1, 1], [Seed { ..limited(0, 4), start: each(50, 250) }, walker(2)])
+  expect draw(atlas) == "bbb" and atlas.arrival(0)?.time == 200 and atlas.areas == [0, 7]
+}
+
+test "a full region doesn't even take a cell of area 0" {
+  filled = grow_row([2, 0, 0, 2, 0], [limited(0, 4)])
+  expect draw(filled) == "aaaa." and filled.fate(0) == :full
+  empty = grow_row([2, 0, 0, 2, 0], [limited(1, 0)])
+  expect draw(empty) == "....." and empty.fate(0) == :full and empty.at(-1).fate(0) == :full
+}
+
+fn around_a_large_cell() -> Atlas {
+  network = Network.square_grid(3, 3).with_areas([2, 2, 2, 2, 50, 2, 2, 2, 2])
+  grow(network, [limited(0, 20)], (_, _) => 100)
+}
+
+test "a region grows around a cell that doesn't fit, which becomes a pocket" {
+  atlas = around_a_large_cell()
+  expect draw(atlas) == "aaaa.aaaa" and atlas.areas == [16]
+  expect atlas.pockets() == [Pocket { cells: [4], neighbors: [0], area: 50 }]
+  expect atlas.at(150).areas == [6] and atlas.at(150).pockets().is_empty()
+}
+
+test "a crossing that ends too late does no harm if its cell wouldn't fit" {
+  (network, huge) = (row(2).with_areas([1, 5]), Int.max_value())
+  atlas = grow(network, [Seed { ..limited(0, 3), start: 1 }], (_, _) => huge)
+  expect draw(atlas) == "a." and atlas.fate(0) == :has_room
+  expect grow(network, [Seed { ..limited(0, 6), start: 1 }], (_, _) => huge) fails :time_overflow(0)
+}
+
+test "a crossing that ends too late does no harm if its cell only fitted when it set out" {
+  (network, seeds) = (row(3).with_areas([5, 1, 1]), [Seed { ..limited(1, 6), start: 1 }])
+  atlas = grow(network, seeds, (_, step) => if step.to == 0 { Int.max_value() } else { 1 })
+  expect draw(atlas) == ".aa" and atlas.fate(0) == :has_room
+}
+
+test "an area limit can be as large as an Int" {
+  huge = Int.max_value()
+  expect draw(grow_row([huge - 1, 1, 0], [limited(0, huge)])) == "aa."
+  expect draw(grow_row([1, huge - 1, 0], [limited(0, huge - 1)])) == "a.."
+}
+
+fn expect_limits_to_agree(world: World) {
+  counted = world.plants.map(plant => Plant { ..plant, max_area: none })
+  by_cells = grown(World { ..world, plants: counted, areas: none })
+  plants = world.plants.map(plant => Plant { ..plant, max_cells: none, max_area: plant.max_cells })
+  for by_area in [
+    grown(World { ..world, plants, areas: none }),
+    grown(World { ..world, plants, areas: [1; cell_count] }),
+  ] {
+    expect by_area.history == by_cells.history
+    for time in -1..=max(by_cells.history.last()?.time else 0, 3) {
+      (left, right) = (by_area.at(time), by_cells.at(time))
+      for seed in 0..plants.size { expect left.fate(seed) == right.fate(seed) }
+    }
+
+    for seed in 0..plants.size { expect by_area.fate(seed) == by_cells.fate(seed) }
+  }
+}
+
+test "where every area is 1, an area limit is the same as a cell limit" (world: World) {
+  expect_limits_to_agree(world)
+}
+
+test "where every area is 1, the two limits agree in busy worlds" {
+  for number in 0..1000 { expect_limits_to_agree(busy_world(number)) }
 }

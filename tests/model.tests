@@ -14,10 +14,10 @@ fn expect_modeled_growth(world: World) {
     expect atlas.regions()[seed] == cells and atlas.sizes[seed] == cells.size
     expect atlas.areas[seed] == modeled_area(world, history, seed)
     match atlas.fate(seed) {
-      :full => expect plant.max_cells == cells.size
+      :full => expect plant.max_cells == cells.size or plant.max_area == atlas.areas[seed]
       :has_room => expect 0 < cells.size < (plant.max_cells else cell_count + 1)
       :overtaken(rival) => expect cells.is_empty() and atlas.owner(plant.cell) == rival
-      :waiting => panic("every seed has had its turn by the end")
+      :waiting => expect plant.max_area is some(limit) and limit < atlas.network.area(plant.cell)
     }
   }
 }

@@ -7,6 +7,7 @@ import ./layouts { Layout, network_of }
 pub const cell_count = 8
 pub type Cell = Int where 0 <= it < cell_count
 pub type Small = Int where 0 <= it <= 3
+pub type AreaLimit = Int where 0 <= it <= 9
 
 // A road has a cost in each direction for each of two kinds, where none is a barrier.
 pub data Road { a: Cell, b: Cell, length: u32, forward: [Small?; 2], back: [Small?; 2] }
@@ -17,6 +18,7 @@ pub data Plant {
   slowness: Small,
   start: Small,
   max_cells: Small?,
+  max_area: AreaLimit? = none,
   roughness: Small,
 }
 
@@ -48,6 +50,7 @@ pub fn grown(world: World, epoch: Int = 0) -> Atlas {
     pace: plant.slowness + 1,
     start: epoch + plant.start,
     max_cells: plant.max_cells,
+    max_area: plant.max_area,
     roughness: F64(plant.roughness),
   })
 
@@ -75,14 +78,24 @@ pub fn modeled(world: World) -> List<Arrival> {
   var history = List<Arrival>()
   loop {
     eligible = moves(world, history).filter(move => {
-      size = history.count(past => past.seed == move.seed)
-      has_room = world.plants[move.seed].max_cells is not some(limit) or size < limit
-      has_room and history.all(past => past.cell != move.cell)
+      not is_full(world, history, move.seed)
+        and fits(world, history, move)
+        and history.all(past => past.cell != move.cell)
     })
 
     first = eligible.min_by(move => (move.time, move.seed, move.cell, move.from else 0))
     history.push(first else return history)
   }
+}
+
+fn is_full(world: World, history: [Arrival], seed: Size) -> Bool {
+  world.plants[seed].max_cells == history.count(past => past.seed == seed)
+    or world.plants[seed].max_area == modeled_area(world, history, seed)
+}
+
+fn fits(world: World, history: [Arrival], move: Arrival) -> Bool {
+  limit = world.plants[move.seed].max_area else return true
+  modeled_area(world, history, move.seed) + area_of(world, move.cell) <= limit
 }
 
 fn moves(world: World, history: [Arrival]) -> List<Arrival> {
@@ -137,11 +150,16 @@ pub fn busy_world(number: Int) -> World {
   world
 }
 
-// A busy world whose cells differ in area.
+// A busy world whose cells differ in area, and most of whose seeds have an area limit.
 pub fn uneven_world(number: Int) -> World {
   var rng = random.new(-1 - number), areas: [Small; cell_count] = [0; cell_count]
   for edit area in areas { area = rng.below(4) }
-  World { ..busy_world(number), areas }
+  var world = World { ..busy_world(number), areas }
+  for edit plant in world.plants {
+    if rng.chance(0.7) { plant.max_area = rng.below(8) }
+  }
+
+  world
 }
 
 fn small_or_none(edit rng: random.Rng) -> Small? {
