@@ -8,8 +8,9 @@ import ./network { Area, Crossing, Network }
 // A seed's front reaches a cell. `from` is the cell that it came from, or none at the seed itself.
 pub data Arrival { time: Int, seed: Size, cell: Size, from: Size? }
 
-// How a seed has fared. An overtaken one holds the seed that got its cell first.
-pub type Fate = waiting | overtaken(Size) | has_room | full
+// How a seed has fared. An overtaken one holds the seed that got its cell first. One that's
+// held back has had a front turned away, from a free cell that didn't fit in its area limit.
+pub type Fate = waiting | overtaken(Size) | has_room | full | held_back
 
 // What an atlas needs to know of a seed.
 internal data Origin { cell: Size, max_cells: Size?, max_area: Area? }
@@ -25,6 +26,8 @@ pub type Atlas {
   pub readonly areas: List<Area>,
   // Where each cell is in the history.
   positions: List<u32?>,
+  // For each seed that has had a front turned away, the first such front.
+  internal readonly turned_away: Map<Size, Arrival>,
 }
   claim @sizes.size == @origins.size and @positions.size == @network.cell_count
   claim @areas.size == @origins.size
@@ -96,6 +99,7 @@ internal fn Atlas.blank(network: Network, origins: [Origin]) -> Atlas {
   claim identical(result.network, network)
     and result.origins == origins
     and result.history.is_empty()
+    and result.turned_away.is_empty()
 
   Atlas {
     network,
@@ -104,6 +108,7 @@ internal fn Atlas.blank(network: Network, origins: [Origin]) -> Atlas {
     sizes: List.filled(origins.size, 0),
     areas: List.filled(origins.size, 0),
     positions: List.filled(network.cell_count, none),
+    turned_away: Map(),
   }
 }
 
@@ -115,11 +120,21 @@ internal fn Atlas.record(edit self, arrival: Arrival) {
   claim @history == old @history + [arrival]
   claim @unclaimed_count() == (old self).unclaimed_count() - 1
   claim identical(@network, old @network) and @origins == old @origins
+  claim identical(@turned_away, old @turned_away)
 
   @positions[arrival.cell] = u32(@history.size)
   @history.push(arrival)
   @sizes[arrival.seed] += 1
   @areas[arrival.seed] += @network.area(arrival.cell)
+}
+
+internal fn Atlas.turn_away(edit self, front: Arrival) {
+  if not @turned_away.has(front.seed) { @turned_away[front.seed] = front }
+}
+
+// Whether one of a seed's fronts had been turned away by this time.
+internal spec fn Atlas.was_held_back(self, seed: Size, time: Int) -> Bool {
+  @turned_away.get(seed) is some(front) and front.time <= time
 }
 
 internal spec fn Atlas.unclaimed_count(self) -> Int {
@@ -191,14 +206,16 @@ pub fn Atlas.fate(self, seed: Size) -> Fate {
   require seed < @sizes.size
   claim (result == :full)
     == (@origins[seed].max_cells == @sizes[seed] or @origins[seed].max_area == @areas[seed])
+  claim (result == :held_back) == (result != :full and @turned_away.has(seed))
   claim match result {
-    :full => true
+    :full | :held_back => true
     :has_room => @sizes[seed] > 0
     :waiting => @sizes[seed] == 0 and @holder(@origins[seed].cell) is none
     :overtaken(rival) => @sizes[seed] == 0 and @holder(@origins[seed].cell) == rival
   }
 
   if @is_full(seed) { return :full }
+  if @turned_away.has(seed) { return :held_back }
   owner = @owner(@origins[seed].cell) else return :waiting
   if owner == seed { :has_room } else { :overtaken(owner) }
 }
@@ -270,6 +287,8 @@ pub fn Atlas.at(self, time: Int) -> Atlas {
       == if @arrival(cell) is some(arrival) and arrival.time <= time { some(arrival) } else { none }
   }
 
+  claim every seed: Size { result.turned_away.has(seed) == @was_held_back(seed, time) }
+
   var earlier = Atlas.blank(@network, @origins)
   for i, arrival in @history {
     invariant earlier.history == @history[..i]
@@ -282,5 +301,6 @@ pub fn Atlas.at(self, time: Int) -> Atlas {
     earlier.record(arrival)
   }
 
+  earlier.turned_away = @turned_away.filter((_, front) => front.time <= time)
   earlier
 }

@@ -86,7 +86,11 @@ pub fn Race.advance(edit self) -> Arrival? {
 
   front = try @queue.pop(comes_before)
   if @atlas.is_claimed(front.cell) or @atlas.is_full(front.seed) { return none }
-  if not @atlas.fits(front.seed, front.cell) { return none }
+  if not @atlas.fits(front.seed, front.cell) {
+    @atlas.turn_away(front)
+    return none
+  }
+
   @atlas.record(front)
   front
 }

@@ -82,6 +82,53 @@ test "an area limit can be as large as an Int" {
   expect draw(grow_row([1, huge - 1, 0], [limited(0, huge - 1)])) == "a.."
 }
 
+test "a seed is held back from the tick at which a front is first turned away" {
+  atlas = grow_row([1, 9, 2, 3, 1], [limited(2, 7)])
+  expect atlas.at(99).fate(0) == :has_room and atlas.at(100).fate(0) == :held_back
+  expect atlas.fate(0) == :held_back
+
+  ring = around_a_large_cell()
+  expect [150, 199, 200].map(time => ring.at(time).fate(0)) == [:has_room, :has_room, :held_back]
+  expect ring.fate(0) == :held_back
+}
+
+test "a moment knows who was held back before it, and nothing later" {
+  atlas = around_a_large_cell()
+  expect atlas.at(300).at(200).fate(0) == :held_back and atlas.at(300).at(199).fate(0) == :has_room
+  expect atlas.at(199).at(300).fate(0) == :has_room
+}
+
+test "being full comes before being held back" {
+  atlas = grow_row([1, 9, 2, 3, 1], [limited(2, 6)])
+  expect [100, 199, 200].map(time => atlas.at(time).fate(0)) == [:held_back, :held_back, :full]
+  expect grow_row([3, 1, 3], [limited(1, 5)]).fate(0) == :held_back
+  expect grow_row([3, 1, 3], [Seed { ..limited(1, 100), max_cells: 2 }]).fate(0) == :full
+}
+
+test "a cell holds a seed back if a rival takes it later, but not if it's already taken" {
+  rival = Seed { ..walker(2), pace: 3 }
+  quick = grow_row([1, 5, 1], [limited(0, 4), rival])
+  expect quick.fate(0) == :held_back and quick.fate(1) == :has_room
+  expect grow_row([1, 5, 1], [Seed { ..limited(0, 4), pace: 5 }, rival]).fate(0) == :has_room
+}
+
+test "in a tie for a cell that doesn't fit, a seed is only held back if it's listed first" {
+  expect grow_row([1, 5, 1], [limited(0, 4), walker(2)]).fate(0) == :held_back
+  expect grow_row([1, 5, 1], [walker(2), limited(0, 4)]).fate(1) == :has_room
+}
+
+test "a seed whose own cell doesn't fit is held back, unless it was overtaken first" {
+  atlas = grow_row([5, 1, 1], [Seed { ..limited(0, 4), start: 50 }, walker(2)])
+  expect atlas.at(49).fate(0) == :waiting and atlas.at(50).fate(0) == :held_back
+  expect atlas.fate(0) == :held_back
+  late = grow_row([5, 1, 1], [Seed { ..limited(0, 4), start: 250 }, walker(2)])
+  expect late.fate(0) == :overtaken(1)
+}
+
+test "a barrier holds nobody back" {
+  expect grow(row(2).with_areas([1, 5]), [limited(0, 3)], (_, _) => none).fate(0) == :has_room
+}
+
 fn expect_limits_to_agree(world: World) {
   counted = world.plants.map(plant => Plant { ..plant, max_area: none })
   by_cells = grown(World { ..world, plants: counted, areas: none })

@@ -1,6 +1,6 @@
 // Small generated worlds, and a slow model of growth that's written from the spec's words.
 import random
-import territories { Arrival, Atlas, Link, Seed, grow }
+import territories { Arrival, Atlas, Fate, Link, Seed, grow }
 import ./layouts { Layout, network_of }
 
 // With so few cells and such small numbers, ties and shared cells are common.
@@ -86,6 +86,29 @@ pub fn modeled(world: World) -> List<Arrival> {
     first = eligible.min_by(move => (move.time, move.seed, move.cell, move.from else 0))
     history.push(first else return history)
   }
+}
+
+// Returns each seed's fate at a moment. This gives every front a turn, even a hopeless one.
+pub fn modeled_fates(world: World, time: Int) -> List<Fate> {
+  var history = List<Arrival>(), done = Set<Arrival>(), held_back = Set<Size>()
+  loop {
+    due = moves(world, history).filter(move => move.time <= time and not done.has(move))
+    next = due.min_by(move => (move.time, move.seed, move.cell, move.from else 0)) else break
+    done.add(next)
+    if is_full(world, history, next.seed) or history.any(past => past.cell == next.cell) {
+      continue
+    }
+
+    if fits(world, history, next) { history.push(next) } else { held_back.add(next.seed) }
+  }
+
+  List.filled_by(world.plants.size, seed => {
+    if is_full(world, history, seed) { return Fate.full }
+    if held_back.has(seed) { return Fate.held_back }
+    home =
+      history.first_where(past => past.cell == world.plants[seed].cell) else return Fate.waiting
+    if home.seed == seed { Fate.has_room } else { Fate.overtaken(home.seed) }
+  })
 }
 
 fn is_full(world: World, history: [Arrival], seed: Size) -> Bool {
