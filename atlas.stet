@@ -121,14 +121,55 @@ internal fn Atlas.record(edit self, arrival: Arrival) {
   claim @unclaimed_count() == (old self).unclaimed_count() - 1
   claim identical(@network, old @network) and @origins == old @origins
   claim identical(@turned_away, old @turned_away)
+  claim every front: Arrival {
+    if (old self).was_too_large(front) { @was_too_large(front) }
+  }
 
+  claim every front: Arrival {
+    every count in 0..@history.size {
+      @fitted(front.seed, front.cell, count) == (old self).fitted(front.seed, front.cell, count)
+    }
+  }
+
+  proof @area_never_overflows(arrival)
   @positions[arrival.cell] = u32(@history.size)
   @history.push(arrival)
   @sizes[arrival.seed] += 1
   @areas[arrival.seed] += @network.area(arrival.cell)
 }
 
+proof fn Atlas.area_never_overflows(self, arrival: Arrival) {
+  require @adjoins(arrival), not @is_claimed(arrival.cell)
+  claim @areas[arrival.seed] + @network.area(arrival.cell) <= Int.max_value()
+
+  spec cells = @history.map(past => past.cell)
+  @network.areas_never_overflow(cells + [arrival.cell])
+  prove @areas[arrival.seed] <= @history.sum(past => @network.area_or_zero(past.cell))
+  prove @history.sum(past => @network.area_or_zero(past.cell))
+    == cells.sum(cell => @network.area_or_zero(cell))
+}
+
 internal fn Atlas.turn_away(edit self, front: Arrival) {
+  proved require @adjoins(front) and not @fits(front.seed, front.cell)
+  proved require every earlier in @history { earlier.time <= front.time }
+  claim identical(self, Atlas { ..old self, turned_away: @turned_away })
+  claim @turned_away.get(front.seed) == ((old @turned_away).get(front.seed) else front)
+  claim every other: Size {
+    other == front.seed or @turned_away.get(other) == (old @turned_away).get(other)
+  }
+
+  claim @was_too_large(front)
+  claim every other: Arrival {
+    if (old self).was_too_large(other) { @was_too_large(other) }
+  }
+
+  claim every other: Arrival {
+    every count in 0..=@history.size {
+      @fitted(other.seed, other.cell, count) == (old self).fitted(other.seed, other.cell, count)
+    }
+  }
+
+  prove @was_too_large(front)
   if not @turned_away.has(front.seed) { @turned_away[front.seed] = front }
 }
 
@@ -195,10 +236,29 @@ internal fn Atlas.fits(self, seed: Size, cell: Size) -> Bool {
 
 // Whether it did so when `count` cells had been claimed.
 internal spec fn Atlas.fitted(self, seed: Int, cell: Int, count: Int) -> Bool {
+  opaque
+
   0 <= seed < @origins.size
     and 0 <= count <= @history.size
     and (@origins[seed].max_area is not some(limit)
       or area_won(@network, @history[..count], seed) + @network.area_or_zero(cell) <= limit)
+}
+
+// Whether a front's cell didn't fit by the time that it arrived.
+internal spec fn Atlas.was_too_large(self, front: Arrival) -> Bool {
+  opaque
+
+  any count in 0..=@history.size {
+    not @fitted(front.seed, front.cell, count)
+      and (count == 0 or @history[count - 1].time <= front.time)
+  }
+}
+
+// Where every area is 1, an area limit counts cells, and has room for any cell until it's reached.
+pub proof fn Atlas.unit_areas_count_cells(self, seed: Size) {
+  require seed < @origins.size, every cell in 0..@network.cell_count { @network.area(cell) == 1 }
+  claim @areas[seed] == @sizes[seed]
+  claim @is_full(seed) or every cell in 0..@network.cell_count { @fits(seed, cell) }
 }
 
 // A seed with a limit of 0 is full from the outset.
@@ -287,7 +347,10 @@ pub fn Atlas.at(self, time: Int) -> Atlas {
       == if @arrival(cell) is some(arrival) and arrival.time <= time { some(arrival) } else { none }
   }
 
-  claim every seed: Size { result.turned_away.has(seed) == @was_held_back(seed, time) }
+  claim every seed: Size {
+    result.turned_away.get(seed)
+      == if @was_held_back(seed, time) { @turned_away.get(seed) } else { none }
+  }
 
   var earlier = Atlas.blank(@network, @origins)
   for i, arrival in @history {
@@ -298,6 +361,10 @@ pub fn Atlas.at(self, time: Int) -> Atlas {
     // The region had room then, since it has this cell now and is within its limit.
     proof count_join(@history[..i], @history[i..], past => past.seed == arrival.seed)
     prove earlier.sizes[arrival.seed] < @sizes[arrival.seed]
+    prove @history == @history[..i + 1] + @history[i + 1..]
+    prove area_won(@network, @history[i + 1..], arrival.seed) >= 0
+    prove area_won(@network, @history[..i + 1], arrival.seed) <= @areas[arrival.seed]
+    prove earlier.areas[arrival.seed] + @network.area(arrival.cell) <= @areas[arrival.seed]
     earlier.record(arrival)
   }
 

@@ -131,6 +131,8 @@ spec fn has_run_its_course<Kind: Owned>(
   cost: fn(Kind, Crossing) -> Cost?,
   noise: [F64],
 ) -> Bool {
+  opaque
+
   atlas.origins.size == seeds.size
     and (every index, seed in seeds {
       atlas.origins[index].max_cells == seed.max_cells

@@ -185,6 +185,42 @@ pub spec fn Network.area_or_zero(self, cell: Int) -> Int {
   if 0 <= cell < @cell_count { @area(cell) } else { 0 }
 }
 
+// No set of cells has more area than an Int can hold.
+pub proof fn Network.areas_never_overflow(self, cells: [Size]) {
+  require are_distinct(cells)
+  claim cells.sum(cell => @area_or_zero(cell)) <= Int.max_value()
+
+  spec areas = range_list(0, @cell_count).map(cell => @area_or_zero(cell))
+  if @areas is some(given) {
+    prove areas == given.map(area => Int(area))
+    prove areas.sum() == given.sum()
+  } else {
+    sum_bounds(areas, area => area, 1, 1)
+  }
+
+  part_is_within_whole(areas, cells)
+  sum_same(cells, cell => @area_or_zero(cell), cell => areas.get(cell) else 0)
+}
+
+proof fn part_is_within_whole(areas: [Int], cells: [Size]) {
+  require are_distinct(cells), every area in areas { area >= 0 }
+  claim cells.sum(cell => areas.get(cell) else 0) <= areas.sum()
+  decreases cells.size
+
+  if cells.last() is some(last) {
+    spec others = cells[..cells.size - 1]
+    spec rest = if last < areas.size { areas.with_item_at(last, 0) } else { areas }
+    part_is_within_whole(rest, others)
+    sum_same(others, cell => areas.get(cell) else 0, cell => rest.get(cell) else 0)
+  }
+}
+
+pub spec fn are_distinct(cells: [Size]) -> Bool {
+  every j, later in cells {
+    every i in 0..j { cells[i] != later }
+  }
+}
+
 pub fn Network.is_rim(self, cell: Size) -> Bool {
   require cell < @cell_count
 

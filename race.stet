@@ -18,6 +18,9 @@ pub type Race {
   claim @leaders.size == @atlas.network.cell_count
   claim is_heap(@queue.items(), comes_before)
   claim every front in @queue.items() { @atlas.adjoins(front) and is_still_to_come(front, @atlas) }
+  claim every seed, front in @atlas.turned_away {
+    front.seed == seed and was_rightly_turned_away(front, @atlas)
+  }
   claim every cell, entry in @leaders {
     if entry is some(leader) {
       leader.seed < @atlas.origins.size
@@ -33,7 +36,9 @@ pub type Race {
 
 pub fn Race.new(network: Network, origins: [Origin]) -> Race {
   claim identical(result.atlas.network, network) and result.atlas.origins == origins
-  claim result.atlas.history.is_empty() and result.queue.size == 0
+  claim result.atlas.history.is_empty()
+    and result.atlas.turned_away.is_empty()
+    and result.queue.size == 0
 
   Race {
     atlas: Atlas.blank(network, origins),
@@ -72,7 +77,15 @@ pub fn Race.advance(edit self) -> Arrival? {
       and @atlas.arrival(front.cell) == front
       and not @atlas.had_claimed(front.cell, @atlas.history.size - 1)
   } else {
-    identical(@atlas, old @atlas)
+    @atlas.history == old @atlas.history
+      and every cell in 0..@atlas.network.cell_count {
+        @atlas.arrival(cell) == (old @atlas).arrival(cell)
+      }
+      and @atlas.unclaimed_count() == (old @atlas).unclaimed_count()
+  }
+
+  claim every seed, front in @atlas.turned_away {
+    (old @atlas).turned_away.get(seed) == front or (old @queue).items().has(front)
   }
 
   claim if result is some(front) { (old @queue).items().has(front) }
@@ -88,10 +101,36 @@ pub fn Race.advance(edit self) -> Arrival? {
   if @atlas.is_claimed(front.cell) or @atlas.is_full(front.seed) { return none }
   if not @atlas.fits(front.seed, front.cell) {
     @atlas.turn_away(front)
+    prove every other: Arrival {
+      if has_kept_its_turn(other, old @atlas) { has_kept_its_turn(other, @atlas) }
+    }
+
+    prove every other: Arrival {
+      if is_settled(other, old @atlas) { is_settled(other, @atlas) }
+    }
+
+    prove every other: Arrival {
+      if stands_in_for(front, other, @atlas.origins) { is_settled(other, @atlas) }
+    }
+
     return none
   }
 
   @atlas.record(front)
+  prove every other: Arrival {
+    if is_settled(other, old @atlas) { is_settled(other, @atlas) }
+  }
+
+  prove every other: Arrival {
+    every count in 0..@atlas.history.size {
+      if was_eligible(other, @atlas, count) { was_eligible(other, old @atlas, count) }
+    }
+  }
+
+  prove every other: Arrival {
+    if (old self).accounts_for(other) { has_kept_its_turn(other, @atlas) }
+  }
+
   front
 }
 
@@ -143,18 +182,31 @@ pub spec fn has_just_set_out(front: Arrival, atlas: Atlas) -> Bool {
 }
 
 pub spec fn is_still_to_come(front: Arrival, atlas: Atlas) -> Bool {
-  every past in atlas.history { is_no_later(past, front) }
+  (every past in atlas.history { is_no_later(past, front) })
+    and every _, past in atlas.turned_away { is_no_later(past, front) }
 }
 
 // Whether a front has had its due: its cell went to one that arrived no later, which may be itself,
-// or its region was full by the time that it arrived, or the cell doesn't fit.
+// or its region was full by the time that it arrived, or the cell didn't fit and its seed was held
+// back by then.
 pub spec fn is_settled(front: Arrival, atlas: Atlas) -> Bool {
   front.seed < atlas.origins.size
     and front.cell < atlas.network.cell_count
     and ((atlas.arrival(front.cell) is some(winner) and is_no_later(winner, front))
       or (atlas.is_full(front.seed)
         and every past in atlas.history { past.seed != front.seed or past.time <= front.time })
-      or not atlas.fits(front.seed, front.cell))
+      or (atlas.was_too_large(front)
+        and not atlas.fits(front.seed, front.cell)
+        and atlas.was_held_back(front.seed, front.time)))
+}
+
+// Whether a front's cell was still free when its turn came, and didn't fit.
+pub spec fn was_rightly_turned_away(front: Arrival, atlas: Atlas) -> Bool {
+  front.seed < atlas.origins.size
+    and front.cell < atlas.network.cell_count
+    and atlas.was_too_large(front)
+    and not atlas.fits(front.seed, front.cell)
+    and not (atlas.arrival(front.cell) is some(winner) and is_no_later(winner, front))
 }
 
 // Whether `front` is sure to be settled once `leader` is.
@@ -163,7 +215,8 @@ pub spec fn stands_in_for(leader: Arrival, front: Arrival, origins: [Origin]) ->
     and not is_ahead(front, leader)
     and leader.seed < origins.size
     and front.seed < origins.size
-    and (leader.seed == front.seed or origins[leader.seed].max_cells is none)
+    and (leader.seed == front.seed
+      or (origins[leader.seed].max_cells is none and origins[leader.seed].max_area is none))
 }
 
 // Whether a front has kept its turn so far, and will be settled by the time that the queue is

@@ -7,7 +7,7 @@ part fronts
 
 import ./atlas { Origin }
 import ./network
-import ./race { Race, has_kept_its_turn, is_settled, is_still_to_come }
+import ./race { Race, has_kept_its_turn, is_settled, is_still_to_come, was_rightly_turned_away }
 import ./seed { due_time }
 
 pub type Network = network.Network
@@ -92,6 +92,15 @@ pub fn grow<Kind: Owned>(
     }
   }
 
+  // A seed is only held back by a front of its own, that found its cell free and too large.
+  claim if succeeds {
+    every index, front in result.turned_away {
+      front.seed == index
+        and is_genuine(front, result, seeds, cost, noise)
+        and was_rightly_turned_away(front, result)
+    }
+  }
+
   // A seed that's overtaken before its start time never grows.
   claim if succeeds {
     every index, seed in seeds {
@@ -159,6 +168,10 @@ pub fn grow<Kind: Owned>(
 
     invariant every arrival in race.atlas.history {
       is_genuine(arrival, race.atlas, seeds, cost, noise)
+    }
+
+    invariant every _, front in race.atlas.turned_away {
+      is_genuine(front, race.atlas, seeds, cost, noise)
     }
 
     invariant every arrival in race.atlas.history {
