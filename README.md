@@ -38,11 +38,18 @@ demo/main.stet draws a fantasy map at three moments of its history. Build it wit
 
 ## What you supply
 **A network.** Cells are numbered from 0. `Network.new(cell_count, links, rim)` takes any list of
-`Link { a, b, length }`, such as a mesh or a Voronoi diagram. The rim is the cells on the map's edge,
-and only matters to pockets and enclaves. If you leave it out, all free land beside a region is a pocket,
-and there are no enclaves. `Network.square_grid(width, height, diagonals)` and
-`Network.hex_grid(width, height)` are ready-made, with cell `y * width + x` and sides of length 100.
-Diagonals have length 141, and let a front slip between two cells that meet at a corner.
+`Link { a, b, length }`, such as a mesh or a Voronoi diagram. The rim is the cells on the map's edge, and
+only matters to pockets and enclaves. If you leave it out, all free land beside a region is a pocket, and
+there are no enclaves. A globe has no edge, so name an ocean cell as its rim.
+`Network.square_grid(width, height, diagonals)` and `Network.hex_grid(width, height)` are ready-made, with
+cell `y * width + x` and sides of length 100. Diagonals have length 141, and let a front slip between two
+cells that meet at a corner.
+
+**Areas,** if cells differ in size. `network.with_areas(areas)` returns any network, a grid included, with
+an area for each cell: a whole number, 0 or more, which may as well be people or farmland. Otherwise every
+area is 1. It fails with an `AreaError`, the first that applies of `:wrong_area_count`,
+`:negative_area(cell)` for the first such cell, and `:area_overflow` if an Int can't hold the total.
+Areas never change how long a crossing takes.
 
 **Seeds.** A seed is known by its position in your list.
 
@@ -53,6 +60,7 @@ Diagonals have length 141, and let a front slip between two cells that meet at a
 | `pace` | 1 | Ticks for each unit of cost, so 2 is half as fast. |
 | `start` | 0 | The tick at which it tries to claim its own cell. |
 | `max_cells` | none | The most cells that it may hold, including its own. |
+| `max_area` | none | The most area that it may hold, including its own cell's. |
 | `roughness` | 0.0 | How much noise slows it. |
 
 **A cost function.** It's given a kind and a `Crossing { from, to, link, length }`, and returns a whole
@@ -66,13 +74,47 @@ A crossing takes `cost × pace` ticks, plus `cost × pace × roughness × noise[
 tick. So keep costs in the hundreds if you use roughness, or rounding will hide it.
 
 ## Who gets a cell
-A cell goes to the first front to arrive whose region still has room, and never changes hands. Fronts
-only set out from their own region's cells. Those that arrive at the same tick go in this order:
+A cell goes to the first front to arrive whose region isn't full and has room for all of it, and never
+changes hands. Fronts only set out from their own region's cells. Those that arrive at the same tick go in
+this order:
 1. The seed that's listed first. A seed's start counts as a front arriving at its own cell.
 2. The cell with the lowest number, which decides what a nearly full region takes.
 
 Only fronts that have set out are in a tie. So if crossings cost 0, a cell can be claimed after one with
 a higher number at the same tick.
+
+## Area limits
+A region that has reached either of its limits exactly is **full**, and doesn't even take a cell of area 0.
+Otherwise a front claims a free cell if all of it fits, going by the region's area when the front arrives.
+If it doesn't fit, the front is turned away and the cell stays free for any rival. The region's other fronts
+go on. A seed whose own cell doesn't fit never grows.
+
+A seed is **held back** from the tick at which one of its fronts is first turned away, even if a rival takes
+that cell later. A barrier, a cell that's already taken and a front that's too late for an Int hold nobody back.
+
+```stet
+import local/territories { Link, Network, Seed, grow }
+
+fn main() {
+  // Five small cells lie around a large one, cell 2.
+  ends = [(0, 1), (0, 2), (1, 2), (1, 3), (2, 3), (2, 4), (3, 5), (4, 5)]
+  mesh = Network.new(6, ends.map(((a, b)) => Link { a, b }), rim: [0, 1, 3, 4, 5])
+  network = mesh.with_areas([4, 3, 20, 2, 5, 6])
+  seeds = [
+    Seed { cell: 0, kind: 0, max_area: 10 },
+    Seed { cell: 5, kind: 0, max_area: 11, start: 150 },
+  ]
+
+  atlas = grow(network, seeds, (_, step) => step.length)
+
+  Console.print("{atlas.regions()}")                // [[0, 1, 3], [5, 4]]
+  Console.print("{atlas.areas}")                    // [9, 11]
+  Console.print("{atlas.fate(0)} {atlas.fate(1)}")  // held_back full
+  Console.print("{atlas.at(99).areas}")             // [4, 0]
+  Console.print("{atlas.at(99).fate(0)}")           // has_room
+  Console.print("{atlas.pockets()}")                // [Pocket { cells: [2], neighbors: [0, 1], area: 20 }]
+}
+```
 
 ## What you get
 `grow` returns an `Atlas`. It fails if a seed isn't on a cell, if the noise is missing or out of range,
@@ -84,9 +126,10 @@ or if a cell would be claimed later than an Int can hold.
 | `arrival(cell)`, `arrival_times()` | Who claimed a cell, when and from which neighbor, or just every cell's time. |
 | `history` | Every arrival in order, which is all that an animation needs. |
 | `regions()`, `sizes` | Each seed's cells, and how many it has. |
-| `fate(seed)` | `:has_room`, `:full`, `:overtaken(rival)`, or `:waiting` at a moment before its start. |
+| `areas`, `network.area(cell)` | Each seed's area, and a cell's. |
+| `fate(seed)` | The first that applies of `:full`, `:held_back`, `:has_room`, `:overtaken(rival)`, or `:waiting` at a moment before its start. |
 | `borders()` | For each pair of regions that touch, the crossings between them. |
-| `pockets()` | Unclaimed areas that are cut off from the rim, and the regions around each. |
+| `pockets()` | Stretches of unclaimed cells that are cut off from the rim, with the area of each and the regions around it. |
 | `enclaves()` | Regions that can only reach the rim through one other region. |
 | `at(time)` | The map as it stood then, as an Atlas with all of these calls. |
 
@@ -99,30 +142,39 @@ with eight neighbors each takes about a second and 330 MB.
 2^30 links. Each link can be crossed both ways, nothing else can, and the rim is the cells that you listed.
 A refusal names a link or a rim entry that's really at fault, or a size that's really too large.
 A grid has `width × height` cells, and its rim is its first and last rows and columns. One with at most
-2^28 cells is never refused.
+2^28 cells is never refused. Every area is 1 at first. `with_areas` gives each cell the area that you listed,
+keeps the links and the rim, and refuses just what's said above, in that order.
 
 **Whenever `grow` returns a map:**
 - Every region is joined to its seed through its own cells, along links that you supplied.
-- No region has more cells than its limit, and no cell is claimed twice.
+- No region has more cells or more area than its limits, or takes a cell once it's full. No cell is
+  claimed twice.
 - Every cell was claimed at its seed's start, or by a crossing that isn't a barrier and that took exactly
   the time given above. The delay from noise is worked out in floats. It's within 0.51 of a tick of
   `cost × pace × roughness × noise`, if `cost × pace` is at most 10^9, roughness at most 1,000 and the
   time at most 2^62.
-- No front is passed over. Its cell went to one that arrived no later, or its region was full by then.
-- Cells are claimed in order of time. A front that has set out, whose cell is free and whose region has
-  room, never waits for one that's later in the stated order: by time, then by seed, and then by cell.
+- No front is passed over. Its cell went to one that arrived no later, or its region was full by then,
+  or the cell didn't fit by then and its seed was held back by then.
+- A seed is only held back by a real front of its own, whose cell was still free and didn't fit.
+- Cells are claimed in order of time. A front that has set out, whose cell is free and whose region isn't
+  full and has room for it, never waits for one that's later in the stated order: by time, then by seed,
+  and then by cell.
 - A seed that's overtaken before its start time never grows, and no seed grows early.
 
 **When `grow` fails.** It never returns a map for a seed that isn't on a cell, or for bad noise, and it
 only fails for the reason that it gives. It refuses a time exactly when, after the last tick that an Int
-can hold, a region still has room and a way into a free cell. So a crossing that no front needs can be as
-slow as you like, and a map is never cut short. It always ends, if your cost function does. On valid input
-it always returns a map, for any network and any number of seeds, if costs are at most 1,000,000, paces
-100, roughness 10 and starts 2^61.
+can hold, a region that isn't full has a way into a free cell that fits. So a crossing that no front needs
+can be as slow as you like, and a map is never cut short. It always ends, if your cost function does. On
+valid input it always returns a map, for any network and any number of seeds, if costs are at most
+1,000,000, paces 100, roughness 10 and starts 2^61.
 
 **Of every map, at any moment:**
 - `at(time)` has exactly the cells that had been claimed by then, and is connected and within limits too.
-- `owners`, `arrival_times`, `regions`, `sizes` and `fate` agree with the history.
+  It has just the fronts that had been turned away by then, which decide who's held back.
+- A region's area is the sum of its cells' areas, and so is a pocket's.
+- Where every area is 1, a region's area is its number of cells, and any cell fits until it's full.
+- `owners`, `arrival_times`, `regions` and `sizes` agree with the history, and `fate` with that and the
+  fronts that were turned away.
 - `borders` has each pair of regions that a link joins, once and in order, with just the crossings
   between them.
 - `pockets` has each whole stretch of unclaimed cells that touches a region and isn't on the rim, once
@@ -136,12 +188,14 @@ claims of Stet's own libraries.
 
 ## What's only tested
 - `enclaves` is compared with a slow model, on thousands of small networks and on meshes of up to 144
-  cells. So are borders and pockets, and growth is on the small ones.
+  cells. So are borders and pockets, and on the small ones so are growth and the fates at each moment.
+- Where every area is 1, growing with area limits gives the same map and fates as growing with cell limits.
+  The two are compared on thousands of small networks. The proof above is only about one map.
 - The grids' links are compared with the distances between their cells' centers.
 - A network lists a link just once from each end, so that no border has a crossing twice.
 - Rough crossings whose numbers are larger than those above are compared with exact arithmetic. The
   proof only says that they follow the same formula in floats.
-- test/importer.sh adds the package to a new project, runs the example above, prints each kind of result
+- test/importer.sh adds the package to a new project, runs the examples above, prints each kind of result
   and proves that project. test/large.stet runs a million cells.
 
 Indexes and arithmetic that aren't proved safe are checked at run time.

@@ -18,7 +18,22 @@ run_example() {
   diff expected printed
 }
 
-sed -n '/^```stet$/,/^```$/{/^```/!p;}' "$package/README.md" | run_example
+for number in $(seq "$(grep -c '^```stet$' "$package/README.md")"); do
+  awk -v number="$number" '/^```/ { inside = /stet/ && ++seen == number; next } inside' \
+    "$package/README.md" | run_example
+done
+
+# A negative limit of either kind panics.
+for limit in max_cells max_area; do
+  cat > src/main.stet <<END
+import local/territories { Seed }
+
+fn main() { Console.print("{Seed { cell: 0, kind: 0, $limit: -Env.args().size }}") }
+END
+  stet run | grep -q "$limit: some(0)"
+  if stet run -- negative 2> logged; then exit 1; fi
+  grep -q '^stopped: Where' logged
+done
 
 run_example <<'END'
 import local/territories { Cost, Crossing, Link, Network, Seed, grow }
@@ -42,6 +57,10 @@ fn main() {
   Console.print("{atlas.enclaves()}")  // [Enclave { seed: 1, host: 0 }]
   _ = Network.new(1, links) catch problem {
     Console.print("{problem}")  // link 0 names a cell that isn't in the network
+  }
+
+  _ = Network.new(2, []).with_areas([1, -1]) catch problem {
+    Console.print("{problem}")  // the area of cell 1 is negative
   }
 
   _ = grow(Network.new(1, []), seeds, (_, _) => 1) catch problem {
