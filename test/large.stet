@@ -57,8 +57,40 @@ fn rough_grains() {
   }
 }
 
+// Every other cell of a row has a seed, and the cells between are too large for any of them.
+fn all_held_back() {
+  count = side * side
+  large = Int.max_value() / (count / 2) - 1
+  areas = List.filled_by(count, cell => if cell % 2 == 0 { 1 } else { large })
+  links = List.filled_by(count - 1, cell => Link { a: cell, b: cell + 1 })
+  seeds = List.filled_by(count / 2, seed => Seed { cell: 2 * seed, kind: 0, max_area: large })
+  atlas = grow(Network.new(count, links).with_areas(areas), seeds, (_, _) => 1)
+  (before, after) = (atlas.at(0), atlas.at(1))
+  for seed in 0..seeds.size {
+    confirm(before.fate(seed) == :has_room and after.fate(seed) == :held_back, "a fate")
+  }
+
+  confirm(atlas.areas.all(area => area == 1), "the regions' areas")
+  confirm(atlas.pockets().sum(pocket => pocket.area) == count / 2 * large, "the pockets' areas")
+}
+
+fn uneven_grains() {
+  var rng = random.new(2)
+  areas = List.filled_by(side * side, _ => rng.below(1000))
+  limits = List.filled_by(1000, _ => rng.below(1_000_000))
+  seeds = limits.map(max_area => Seed { cell: rng.below(side * side), kind: 0, max_area })
+  atlas = grow(Network.hex_grid(side, side).with_areas(areas), seeds, (_, step) => step.length)
+  for seed, cells in atlas.regions() {
+    area = cells.sum(cell => areas[cell])
+    confirm(atlas.areas[seed] == area and area <= limits[seed], "an area")
+    confirm((atlas.fate(seed) == :full) == (area == limits[seed]), "being full")
+  }
+}
+
 fn main() {
   two_corners()
   nested_enclaves()
   rough_grains()
+  all_held_back()
+  uneven_grains()
 }
