@@ -144,9 +144,6 @@ proof fn Atlas.area_never_overflows(self, arrival: Arrival) {
 
   spec cells = @history.map(past => past.cell)
   @network.areas_never_overflow(cells + [arrival.cell])
-  prove @areas[arrival.seed] <= @history.sum(past => @network.area_or_zero(past.cell))
-  prove @history.sum(past => @network.area_or_zero(past.cell))
-    == cells.sum(cell => @network.area_or_zero(cell))
 }
 
 internal fn Atlas.turn_away(edit self, front: Arrival) {

@@ -140,6 +140,9 @@ fn Atlas.flood(self, first: Size, edit is_seen: [Bool]) -> Pocket {
   cells.sort_by_int(cell => cell)
   area = cells.sum(cell => @network.area(cell))
   stretch = Pocket { cells, neighbors: neighbors.keys().sorted(), area }
+
+  // These carry what's known of the search over to its sorted result.
+  prove stretch.area == stretch.cells.sum(cell => @network.area_or_zero(cell))
   prove every cell in route { stretch.cells.has(cell) }
   prove every cell in stretch.cells { route.has(cell) }
   prove every seed in neighbors { stretch.neighbors.has(seed) }

@@ -192,14 +192,12 @@ pub proof fn Network.areas_never_overflow(self, cells: [Size]) {
 
   spec areas = range_list(0, @cell_count).map(cell => @area_or_zero(cell))
   if @areas is some(given) {
-    prove areas == given.map(area => Int(area))
     prove areas.sum() == given.sum()
   } else {
     sum_bounds(areas, area => area, 1, 1)
   }
 
   part_is_within_whole(areas, cells)
-  sum_same(cells, cell => @area_or_zero(cell), cell => areas.get(cell) else 0)
 }
 
 proof fn part_is_within_whole(areas: [Int], cells: [Size]) {
@@ -211,7 +209,6 @@ proof fn part_is_within_whole(areas: [Int], cells: [Size]) {
     spec others = cells[..cells.size - 1]
     spec rest = if last < areas.size { areas.with_item_at(last, 0) } else { areas }
     part_is_within_whole(rest, others)
-    sum_same(others, cell => areas.get(cell) else 0, cell => rest.get(cell) else 0)
   }
 }
 
