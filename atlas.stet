@@ -355,7 +355,7 @@ pub fn Atlas.at(self, time: Int) -> Atlas {
 
     if arrival.time > time { break }
 
-    // The region had room then, since it has this cell now and is within its limit.
+    // The region had room then, since it has this cell now and is within its limits.
     proof count_join(@history[..i], @history[i..], past => past.seed == arrival.seed)
     prove earlier.sizes[arrival.seed] < @sizes[arrival.seed]
     prove @history == @history[..i + 1] + @history[i + 1..]

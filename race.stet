@@ -101,6 +101,8 @@ pub fn Race.advance(edit self) -> Arrival? {
   if @atlas.is_claimed(front.cell) or @atlas.is_full(front.seed) { return none }
   if not @atlas.fits(front.seed, front.cell) {
     @atlas.turn_away(front)
+
+    // A region never shrinks, so this settles its later fronts for the cell, and upsets no others.
     prove every other: Arrival {
       if has_kept_its_turn(other, old @atlas) { has_kept_its_turn(other, @atlas) }
     }
@@ -117,6 +119,8 @@ pub fn Race.advance(edit self) -> Arrival? {
   }
 
   @atlas.record(front)
+
+  // Claiming a cell makes room for nobody, and no eligible front was ahead of this one.
   prove every other: Arrival {
     if is_settled(other, old @atlas) { is_settled(other, @atlas) }
   }
