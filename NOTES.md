@@ -1,14 +1,16 @@
 # Notes
 
 ## Open questions about the spec
-None.
+- Should handing over a pocket be allowed to break a region's limits? The ticket gives a pocket to the one region
+  that it touches, and doesn't mention limits, but SPEC.md keeps every region within them. So for now a pocket
+  stays free if its region has no room for all of it, or would be full with some of its cells (of area 0) to go.
 
 ## Rules that must always hold
 1. Every region is in one piece, joined to its seed through its own cells.
 2. At every moment, a region is within its cell limit and its area limit, and its area is the sum of its
-   cells' areas. Its seed's own cell counts towards both limits.
-3. A cell goes to the first front to reach it whose region isn't full and has room for all of it, and never
-   changes hands. Ties go to the seed that's listed first, and then to the cell with the lowest number.
+   cells' areas. Its seed's own cell counts towards both limits. A full region takes no cell, even from a pocket.
+3. In growth, a cell goes to the first front to reach it whose region isn't full and has room for all of it.
+   Ties go to the seed that's listed first, and then to the cell with the lowest number. No cell changes hands.
 4. A seed that's overtaken before its start time never grows, and no seed grows early.
 5. No front crosses a barrier, and each crossing takes the time that it costs, whatever the areas are.
 6. The map at a moment shows exactly the cells that had been claimed by then, and the areas and fates
@@ -18,6 +20,9 @@ None.
 9. Where every area is 1, an area limit gives exactly the map and the fates that the same cell limit gives.
 10. A seed that isn't full is held back from the tick at which one of its fronts is first turned away from
     a free cell that doesn't fit. Nothing else holds it back.
+11. A pocket is handed over whole or not at all, and only to a region that's the only one to touch it. That makes
+    a copy of the map, never fails, and changes no claimed cell's owner or time.
+12. Handing over a second time changes nothing.
 
 ## Other rules
 - A front that reaches a seed's cell at exactly its start time is in an ordinary tie with it.
@@ -33,3 +38,7 @@ None.
 - Links may repeat, or join a cell to itself. A network has at most 2^30 cells and 2^30 links.
 - Noise belongs to the cell that's entered, and never delays a seed's start. Half a tick of delay rounds up.
 - Unclaimed cells that touch no region aren't a pocket.
+- Pockets use up a region's room in the order that they're reported. One that doesn't fit is skipped, holds nobody
+  back, and doesn't stop a later one that fits.
+- A seed that was held back because its own cell didn't fit is overtaken in the copy, if that cell is handed over at
+  a tick before the seed's start. At the same tick or later, it stays held back.
