@@ -1,6 +1,6 @@
 // The result of growing: who holds each cell, and since when.
 
-part borders, enclosures, stretches
+part borders, enclosures, handover, stretches
 
 import graph
 import ./network { Area, Crossing, Network }

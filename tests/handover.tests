@@ -1,0 +1,108 @@
+import territories { Arrival, Atlas, Enclave, Fate, Link, Network, Pocket, Seed, grow }
+import ./pictures { Kind, draw }
+
+fn walker(cell: Int) -> Seed<Kind> { Seed { cell, kind: :walker } }
+
+fn grid() -> Network { Network.square_grid(3, 3) }
+
+// A row of cells with these areas, and one of them as its rim.
+fn strip(areas: [Int], rim: Int) -> Network {
+  links = List.filled_by(areas.size - 1, cell => Link { a: cell, b: cell + 1 })
+  Network.new(areas.size, links, rim: [rim]).with_areas(areas)
+}
+
+fn grow_around(water: [Int], network: Network, seeds: [Seed<Kind>]) -> Atlas {
+  grow(network, seeds, (_, step) => if water.has(step.to) { none } else { 100 })
+}
+
+// The arrivals that handing over adds to the history.
+fn handed(atlas: Atlas) -> List<Arrival> {
+  copy atlas.with_pockets_handed_over().history[atlas.history.size..]
+}
+
+test "a lake goes to the region around it, in a copy of the map" {
+  atlas = grow_around([4], grid(), [walker(0)])
+  filled = atlas.with_pockets_handed_over()
+  lake = Pocket { cells: [4], neighbors: [0], area: 1 }
+  expect filled.history == atlas.history + [Arrival { time: 400, seed: 0, cell: 4, from: 1 }]
+  expect filled.sizes == [9] and filled.pockets().is_empty()
+  expect filled.at(399).sizes == [7] and filled.at(399).pockets() == [lake]
+  expect atlas.sizes == [8] and atlas.pockets() == [lake]
+}
+
+test "a lake between two regions stays free" {
+  atlas = grow_around([4], grid(), [walker(0), walker(8)])
+  filled = atlas.with_pockets_handed_over()
+  expect filled.history == atlas.history and filled.pockets() == atlas.pockets()
+  expect atlas.pockets() == [Pocket { cells: [4], neighbors: [0, 1], area: 1 }]
+}
+
+test "water on the rim stays free" {
+  filled = grow_around([1], grid(), [walker(0)]).with_pockets_handed_over()
+  expect filled.owner(1) is none and filled.sizes == [8]
+}
+
+test "a lake is taken from its shore inwards, and adds to the region's area" {
+  atlas = grow_around([0, 1, 2], strip([7, 0, 5, 1, 1], rim: 4), [walker(4)])
+  expect handed(atlas)
+    == [2, 1, 0].map(cell => Arrival { time: 100, seed: 0, cell, from: cell + 1 })
+  expect atlas.areas == [2] and atlas.with_pockets_handed_over().areas == [14]
+}
+
+test "pockets go in the order that they're reported, at the tick of anyone's latest claim" {
+  seeds = [walker(4), Seed { ..walker(2), pace: 3 }]
+  atlas = grow_around([0, 6], strip([1; 7], rim: 3), seeds)
+  expect handed(atlas) == [
+    Arrival { time: 300, seed: 1, cell: 0, from: 1 },
+    Arrival { time: 300, seed: 0, cell: 6, from: 5 },
+  ]
+
+  filled = atlas.with_pockets_handed_over()
+  expect filled.borders() == atlas.borders()
+  expect filled.borders().flat_map(border => border.crossings.map(step => (step.from, step.to)))
+    == [(3, 2)]
+  expect filled.enclaves() == [Enclave { seed: 1, host: 0 }]
+}
+
+test "an earlier moment hands over its own pockets, at its own latest claim" {
+  moment = grow(grid(), [walker(0)], (_, step) => if step.to == 4 { 1000 } else { 100 }).at(350)
+  expect handed(moment) == [Arrival { time: 300, seed: 0, cell: 4, from: 1 }]
+  expect draw(moment.with_pockets_handed_over()) == "aaaaaaaa."
+}
+
+test "a map with no seeds has nothing to hand over" {
+  filled = grow_around([], grid(), []).with_pockets_handed_over()
+  expect filled.history.is_empty() and filled.pockets().is_empty()
+}
+
+test "a cell comes from its lowest neighbor in the region, which may be in the pocket" {
+  atlas = grow_around([5, 6, 9, 10], Network.square_grid(4, 4), [walker(15)])
+  expect handed(atlas).map(arrival => (arrival.cell, arrival.from))
+    == [(5, 1), (6, 2), (9, 5), (10, 6)]
+}
+
+test "a pocket only goes to a region that has room for all of it" {
+  (limit, picture, fate) = each((3, "..aa", Fate.has_room), (4, "aaaa", Fate.full))
+  seed = each(Seed { ..walker(3), max_cells: limit }, Seed { ..walker(3), max_area: limit })
+  filled = grow_around([0, 1], strip([1; 4], rim: 3), [seed]).with_pockets_handed_over()
+  expect draw(filled) == picture and filled.fate(0) == fate
+}
+
+test "earlier pockets use up the room, and one that's too large doesn't stop the next" {
+  (max_area, picture) = each((3, ".a."), (4, ".aa"), (6, "aa."), (8, "aa."), (9, "aaa"))
+  atlas = grow_around([0, 2], strip([5, 1, 3], rim: 1), [Seed { ..walker(1), max_area }])
+  expect draw(atlas.with_pockets_handed_over()) == picture
+}
+
+test "a region takes no pocket that would have it claim a cell of area 0 once it's full" {
+  (areas, picture) = each(([0, 0, 5], "..a"), ([0, 4, 1], "..a"), ([4, 0, 1], "aaa"))
+  atlas = grow_around([0, 1], strip(areas, rim: 2), [Seed { ..walker(2), max_area: 5 }])
+  expect draw(atlas.with_pockets_handed_over()) == picture
+}
+
+test "a pocket can be handed over at the last tick, and have nearly all the area that there is" {
+  most = Int.max_value()
+  seed = Seed { ..walker(1), start: most, max_area: most }
+  filled = grow_around([0], strip([most - 1, 1], rim: 1), [seed]).with_pockets_handed_over()
+  expect filled.arrival_times() == [most, most] and filled.areas == [most]
+}
