@@ -14,6 +14,9 @@ pub fn Atlas.with_pockets_handed_over(self) -> Atlas {
     }
   }
 
+  // A seed that starts after its cell is handed over finds it taken, which holds nobody back.
+  filled.turned_away =
+    @turned_away.filter((_, front) => front.time <= time or not filled.is_claimed(front.cell))
   filled
 }
 

@@ -106,3 +106,24 @@ test "a pocket can be handed over at the last tick, and have nearly all the area
   filled = grow_around([0], strip([most - 1, 1], rim: 1), [seed]).with_pockets_handed_over()
   expect filled.arrival_times() == [most, most] and filled.areas == [most]
 }
+
+test "a seed that's waiting in a pocket is overtaken" {
+  moment = grow_around([4], grid(), [walker(0), Seed { ..walker(4), start: 900 }]).at(500)
+  expect moment.fate(1) == :waiting and moment.with_pockets_handed_over().fate(1) == :overtaken(0)
+}
+
+test "a seed isn't held back by a cell that was handed over before its start" {
+  (start, fate) = each((99, Fate.held_back), (100, Fate.held_back), (101, Fate.overtaken(0)))
+  seeds = [walker(2), Seed { ..walker(0), start, max_area: 4 }]
+  atlas = grow_around([0], strip([5, 1, 1], rim: 2), seeds)
+  filled = atlas.with_pockets_handed_over()
+  expect atlas.fate(1) == :held_back and filled.arrival(0)?.time == 100
+  expect filled.fate(1) == fate and filled.at(100).fate(1) == fate
+}
+
+test "a region is still held back by a cell that stays free" {
+  atlas = grow_around([2], strip([9, 1, 2], rim: 1), [Seed { ..walker(1), max_area: 5 }])
+  filled = atlas.with_pockets_handed_over()
+  expect draw(filled) == ".aa" and filled.fate(0) == :held_back
+  expect filled.at(99).fate(0) == :has_room
+}
