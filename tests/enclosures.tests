@@ -59,7 +59,7 @@ test "with no rim, all free land beside a region is a pocket, and no region is a
 }
 
 // Returns the cells that can be reached from `first` without leaving the open ones.
-fn reachable(layout: Layout, first: Size, is_open: fn(Size) -> Bool) -> Set<Size> {
+pub fn reachable(layout: Layout, first: Size, is_open: fn(Size) -> Bool) -> Set<Size> {
   var reached = Set.of([first])
   loop {
     size = reached.size
@@ -72,7 +72,7 @@ fn reachable(layout: Layout, first: Size, is_open: fn(Size) -> Bool) -> Set<Size
   }
 }
 
-fn modeled_pockets(layout: Layout, atlas: Atlas) -> List<Pocket> {
+pub fn modeled_pockets(layout: Layout, atlas: Atlas) -> List<Pocket> {
   var pockets = List<Pocket>()
   for first in 0..layout.cell_count {
     if atlas.owner(first) is not none { continue }
@@ -115,7 +115,7 @@ fn modeled_enclaves(layout: Layout, atlas: Atlas) -> List<Enclave> {
   })
 }
 
-fn expect_modeled_enclosures(layout: Layout, atlas: Atlas) {
+pub fn expect_modeled_enclosures(layout: Layout, atlas: Atlas) {
   expect atlas.pockets() == modeled_pockets(layout, atlas)
   expect atlas.enclaves() == modeled_enclaves(layout, atlas)
 }

@@ -43,8 +43,8 @@ pub fn layout_of(world: World) -> Layout {
 }
 
 // The seeds' starts are counted from `epoch`.
-pub fn grown(world: World, epoch: Int = 0) -> Atlas {
-  seeds = world.plants.map(plant => Seed {
+pub fn seeds_of(world: World, epoch: Int = 0) -> List<Seed<Int>> {
+  world.plants.map(plant => Seed {
     cell: plant.cell,
     kind: Int(plant.kind),
     pace: plant.slowness + 1,
@@ -53,10 +53,12 @@ pub fn grown(world: World, epoch: Int = 0) -> Atlas {
     max_area: plant.max_area,
     roughness: F64(plant.roughness),
   })
+}
 
+pub fn grown(world: World, epoch: Int = 0) -> Atlas {
   grow(
     network_of(layout_of(world)),
-    seeds,
+    seeds_of(world, epoch),
     (kind, step) => {
       road = world.roads[step.link]
       try if step.from == road.a { road.forward[kind] } else { road.back[kind] }
