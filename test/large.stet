@@ -87,10 +87,36 @@ fn uneven_grains() {
   }
 }
 
+// All but the rim is one lake. It's taken row by row, each cell from the one above it.
+fn huge_lake() {
+  network = Network.square_grid(side, side)
+  seeds = [Seed { cell: 0, kind: 0 }]
+  atlas = grow(network, seeds, (_, step) => if network.is_rim(step.to) { 1 } else { none })
+  filled = atlas.with_pockets_handed_over()
+  confirm(filled.sizes == [side * side] and filled.pockets().is_empty(), "the lake is gone")
+  for index, arrival in filled.history[atlas.history.size..] {
+    cell = (index / (side - 2) + 1) * side + index % (side - 2) + 1
+    confirm(arrival.cell == cell and arrival.from == cell - side, "the order in a lake")
+    confirm(arrival.time == 2 * side - 2, "the time in a lake")
+  }
+}
+
+// Each free cell is linked to the seed's cell alone, and there's room for half of those pockets.
+fn many_ponds() {
+  count = side * side
+  links = List.filled_by(count - 1, cell => Link { a: 0, b: cell + 1 })
+  seeds = [Seed { cell: 0, kind: 0, max_cells: count / 2 }]
+  filled = grow(Network.new(count, links), seeds, (_, _) => none).with_pockets_handed_over()
+  confirm(filled.regions() == [List.filled_by(count / 2, cell => cell)], "the ponds that fit")
+  confirm(filled.pockets().size == count / 2, "the ponds that don't")
+}
+
 fn main() {
   two_corners()
   nested_enclaves()
   rough_grains()
   all_held_back()
   uneven_grains()
+  huge_lake()
+  many_ponds()
 }
