@@ -132,10 +132,48 @@ or if a cell would be claimed later than an Int can hold.
 | `pockets()` | Stretches of unclaimed cells that are cut off from the rim, with the area of each and the regions around it. |
 | `enclaves()` | Regions that can only reach the rim through one other region. |
 | `at(time)` | The map as it stood then, as an Atlas with all of these calls. |
+| `with_pockets_handed_over()` | A copy in which pockets belong to the regions around them, as an Atlas too. |
 
 Asking about a cell or a seed that doesn't exist panics. So does a negative cost or limit, a pace below 1,
 or a roughness that's negative or isn't finite. Growing 1,000 rough seeds over a million cells
 with eight neighbors each takes about a second and 330 MB.
+
+## Handing over pockets
+A lake that nobody can enter is left as a hole in the country around it. `with_pockets_handed_over()` returns a
+copy of any map, even one at an earlier moment, in which such holes are filled. It never fails, and doing it
+again changes nothing.
+
+```stet
+import local/territories { Network, Seed, grow }
+
+fn main() {
+  terrain = ["....", ".~~.", "...."].join("")
+  seeds = [Seed { cell: 0, kind: 0 }]
+  atlas = grow(Network.square_grid(4, 3), seeds, (_, step) => {
+    if terrain[step.to] == '~' { none } else { step.length }
+  })
+
+  filled = atlas.with_pockets_handed_over()
+
+  Console.print("{atlas.pockets()}")               // [Pocket { cells: [5, 6], neighbors: [0], area: 2 }]
+  Console.print("{filled.pockets()}")              // []
+  Console.print("{atlas.sizes} {filled.sizes}")    // [10] [12]
+  Console.print("{filled.history[10]}")            // Arrival { time: 500, seed: 0, cell: 5, from: some(1) }
+  Console.print("{filled.at(499).pockets().size}") // 1
+}
+```
+
+- A pocket that touches just one region goes to it whole. Any other pocket stays free. Remember that without a
+  rim, all free land beside a region is a pocket.
+- **Limits still hold.** A pocket stays free if its region has no room for all of it, after the pockets before it,
+  or would be full before the pocket's last cell, even though that has area 0.
+- This isn't growth, so costs, barriers, pace and noise play no part. The cells count as claimed at the tick of the
+  map's latest claim.
+- They go at the end of the history, in the order of `pockets()`. Within a pocket, the next cell is the lowest that's
+  linked to the region so far, and it comes from its lowest neighbor there.
+
+It finds the pockets, copies the map and puts each pocket's cells in order. For a lake of a million cells on a grid,
+that takes about a tenth of a second.
 
 ## What's proved
 **Networks.** `Network.new` accepts exactly the links and rims that name its cells, up to 2^30 cells and
