@@ -218,6 +218,17 @@ valid input it always returns a map, for any network and any number of seeds, if
 - `pockets` has each whole stretch of unclaimed cells that touches a region and isn't on the rim, once
   and in order, with just the regions that touch it. It has nothing else.
 
+**Handing over pockets** always ends, and never fails or panics. In the copy:
+- The history starts with the map's, so no claimed cell changes its owner or its time.
+- Every region is joined to its seed and within its limits, and took no cell once it was full. All that's proved
+  of every map holds too.
+- Every other claimed cell is from a pocket that touched only its new owner, and has the tick of the latest claim.
+- Each pocket that touches one region either went whole, with its cells in the stated order and from the stated
+  neighbors, or is wholly free, and its region in the copy has no room for it.
+- Nobody is newly held back. A front that was turned away is forgotten just if it came after the latest claim, and
+  its cell is taken in the copy.
+- Handing over again changes neither the history nor who's held back.
+
 **Where the proofs stop.** Those of `grow` are checked for kinds that are Ints, with a cost function that
 reads an arbitrary table (proved.stet), and for the demo's. That it always returns a map, and never
 panics, is proved for the table alone, since your own cost function could panic. What's said above of the
@@ -227,6 +238,8 @@ claims of Stet's own libraries.
 ## What's only tested
 - `enclaves` is compared with a slow model, on thousands of small networks and on meshes of up to 144
   cells. So are borders and pockets, and on the small ones so are growth and the fates at each moment.
+- Pockets are handed over in the order that they're reported, so that an earlier one has the first call on a
+  region's room. The whole copy is compared with a slow model, on those small networks and on meshes.
 - Where every area is 1, growing with area limits gives the same map and fates as growing with cell limits.
   The two are compared on thousands of small networks. The proof above is only about one map.
 - The grids' links are compared with the distances between their cells' centers.

@@ -1,6 +1,6 @@
 // The result of growing: who holds each cell, and since when.
 
-part borders, enclosures, handover, stretches
+part borders, enclosures, handover, routes, stretches, twice
 
 import graph
 import ./network { Area, Crossing, Network }
@@ -31,6 +31,7 @@ pub type Atlas {
 }
   claim @sizes.size == @origins.size and @positions.size == @network.cell_count
   claim @areas.size == @origins.size
+  claim every _, front in @turned_away { front.cell < @network.cell_count }
 
   // The positions and the history agree, so no cell is claimed twice.
   claim every i, arrival in @history {

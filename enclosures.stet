@@ -31,10 +31,15 @@ pub fn Atlas.pockets(self) -> List<Pocket> {
 
   // No cell is reported twice.
   claim are_apart_and_in_order(result)
+  claim never panics
   claim terminates
 
-  @unclaimed_stretches()
-    .filter(stretch => not stretch.neighbors.is_empty() and not @has_rim(stretch.cells))
+  stretches = @unclaimed_stretches()
+  prove every stretch in stretches {
+    every cell in stretch.cells { cell < @network.cell_count }
+  }
+
+  stretches.filter(stretch => not stretch.neighbors.is_empty() and not @has_rim(stretch.cells))
 }
 
 fn Atlas.has_rim(self, cells: [Size]) -> Bool { cells.any(cell => @network.is_rim(cell)) }
@@ -81,6 +86,7 @@ fn Atlas.flood(self, first: Size, edit is_seen: [Bool]) -> Pocket {
     is_marked == ((old is_seen)[cell] or result.cells.has(cell))
   }
 
+  claim never panics
   claim terminates
 
   var cells = List<Size>(), neighbors = Set<Size>(), to_visit: List<Size> = [first]
@@ -138,7 +144,16 @@ fn Atlas.flood(self, first: Size, edit is_seen: [Bool]) -> Pocket {
 
   spec route = cells
   cells.sort_by_int(cell => cell)
-  area = cells.sum(cell => @network.area(cell))
+  proof @network.areas_never_overflow(cells)
+  var area = 0
+  for at, cell in cells {
+    invariant area == cells[..at].sum(done => @network.area_or_zero(done)) and area >= 0
+
+    prove cells == cells[..at + 1] + cells[at + 1..]
+    prove cells[at + 1..].sum(later => @network.area_or_zero(later)) >= 0
+    area += @network.area(cell)
+  }
+
   stretch = Pocket { cells, neighbors: neighbors.keys().sorted(), area }
 
   // These carry what's known of the search over to its sorted result.

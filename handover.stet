@@ -4,25 +4,165 @@ part of atlas
 // Returns a copy of the map, in which each pocket that touches just one region belongs to that
 // region, if it has room for all of it. Those cells are claimed at the tick of the latest claim.
 pub fn Atlas.with_pockets_handed_over(self) -> Atlas {
+  spec pockets = @pockets()
+
+  // No claimed cell changes its owner or its time.
+  claim identical(result.network, @network) and result.origins == @origins
+  claim @history.is_prefix_of(result.history)
+  claim every arrival in @history { result.arrival(arrival.cell) == arrival }
+
+  // Any other cell is from a pocket that touches only its new owner, and it takes no time.
+  claim every arrival in result.history[@history.size..] {
+    arrival.time == @history.last()?.time and is_from_a_pocket(arrival, pockets)
+  }
+
+  // Each such pocket goes whole and in the stated order, or else stays free for lack of room.
+  claim every pocket in pockets { @has_dealt_with(pocket, result) }
+
+  // It holds nobody back, and only forgets a later front whose cell is no longer free.
+  claim every seed: Size {
+    result.turned_away.get(seed)
+      == if @turned_away.get(seed) is some(front)
+          and front.time > (@history.last()?.time else front.time)
+          and result.holder(front.cell) is not none {
+            none
+          } else {
+            @turned_away.get(seed)
+          }
+  }
+
+  claim never panics
+  claim terminates
+
+  prove every pocket in pockets { @history.size > 0 } by {
+    prove @touches(pocket.neighbors[0], pocket.cells)
+  }
+
   time = @history.last()?.time else return self
   var filled = self, sources: List<u32?> = List.filled(@network.cell_count, none)
-  for pocket in @pockets() {
-    [seed] = pocket.neighbors else continue
-    route = @route_through(pocket, seed, time, edit sources)
-    if filled.has_room_for(seed, pocket, route[route.size - 1].cell) {
-      for arrival in route { filled.record(arrival) }
+  for done, pocket in @pockets() {
+    invariant @is_start_of(filled)
+    invariant every arrival in filled.history[@history.size..] {
+      arrival.time == time and is_from_a_pocket(arrival, pockets[..done])
+    }
+
+    invariant every past in pockets[..done] { @has_dealt_with(past, filled) }
+
+    prove @is_stretch(pocket)
+    prove every arrival in filled.history[@history.size..] { not pocket.cells.has(arrival.cell) }
+    prove every cell in pocket.cells { filled.is_unclaimed(cell) }
+    spec before = filled
+    @hand_over(pocket, time, edit filled, edit sources)
+    prove every past in pockets[..done] { @has_dealt_with(past, filled) } by {
+      prove every arrival in filled.history[before.history.size..] {
+        not past.cells.has(arrival.cell)
+      }
+
+      @stays_dealt_with(past, before, filled)
     }
   }
+
+  spec handed = filled
+  prove every _, front in @turned_away { front.cell < filled.network.cell_count }
 
   // A seed that starts after its cell is handed over finds it taken, which holds nobody back.
   filled.turned_away =
     @turned_away.filter((_, front) => front.time <= time or not filled.is_claimed(front.cell))
+  prove every pocket in pockets { @has_dealt_with(pocket, filled) } by {
+    @stays_dealt_with(pocket, handed, filled)
+  }
+
   filled
+}
+
+// Gives one of this map's pockets to its region in the copy, if it should have it.
+fn Atlas.hand_over(self, pocket: Pocket, time: Int, edit filled: Atlas, edit sources: [u32?]) {
+  proved require @is_stretch(pocket) and sources.size == @network.cell_count
+  proved require @is_start_of(filled) and filled.history.last()?.time == time
+  proved require every cell in pocket.cells { filled.is_unclaimed(cell) }
+  claim (old filled).is_start_of(filled) and @has_dealt_with(pocket, filled)
+  claim every arrival in filled.history[(old filled).history.size..] {
+    arrival.time == time and pocket.neighbors == [arrival.seed] and pocket.cells.has(arrival.cell)
+  }
+
+  claim never panics
+  claim terminates
+
+  [seed] = pocket.neighbors else return
+  route = @route_through(pocket, seed, time, edit sources)
+  prove @touches(seed, pocket.cells)
+  prove seed < @origins.size
+  prove every arrival in route { arrival.seed == seed and pocket.cells.has(arrival.cell) }
+  if not filled.has_room_for(seed, pocket, route[route.size - 1].cell) {
+    prove @has_withheld(pocket, filled)
+    return
+  }
+
+  proof @matches_its_pocket(route, pocket)
+  prove every cell in 0..@network.cell_count {
+    @holder(cell) is none or filled.holder(cell) == @holder(cell)
+  }
+
+  prove every arrival in route {
+    every from in 0..@network.cell_count {
+      if @network.is_linked(from, arrival.cell) and @holder(from) is not none {
+        @holder(from) == seed
+      }
+    }
+  } by {
+    @network.links_go_both_ways(from, arrival.cell)
+    prove @is_listed(from, pocket)
+  }
+
+  prove area_won(@network, route, seed) == pocket.area
+  spec start = filled.history.size
+  filled.record_all(route, seed)
+  prove filled.history[start..start + pocket.cells.size] == route
+  prove @has_given(pocket, filled)
+}
+
+fn Atlas.record_all(edit self, route: [Arrival], seed: Size) {
+  proved require seed < @origins.size and route.size > 0
+  proved require every i, arrival in route {
+    arrival.seed == seed
+      and arrival.time == @history.last()?.time
+      and @is_unclaimed(arrival.cell)
+      and not visits(route[..i], arrival.cell)
+      and arrival.from is some(from)
+      and @network.is_linked(from, arrival.cell)
+      and (@holder(from) == seed or visits(route[..i], from))
+  }
+
+  proved require @can_hold(
+    seed,
+    route.size,
+    area_won(@network, route, seed),
+    route[route.size - 1].cell,
+  )
+  claim @history == old @history + route and (old self).is_start_of(self)
+
+  for i, arrival in route {
+    invariant @history == old @history + route[..i] and (old self).is_start_of(self)
+    invariant @sizes[seed] == (old @sizes)[seed] + i
+    invariant @areas[seed] == (old @areas)[seed] + area_won(@network, route[..i], seed)
+    invariant every cell in 0..@network.cell_count {
+      @holder(cell) == if visits(route[..i], cell) { some(seed) } else { (old self).holder(cell) }
+    }
+
+    prove area_won(@network, route, seed)
+      == area_won(@network, route[..i], seed) + area_won(@network, route[i..], seed)
+    prove area_won(@network, route[i..], seed) >= @network.area(arrival.cell)
+    prove area_won(@network, route[i..], seed) >= @network.area(route[route.size - 1].cell)
+    @record(arrival)
+  }
 }
 
 // Whether all of a pocket fits in a seed's limits, and the region wouldn't be full before it had
 // taken the last cell.
 fn Atlas.has_room_for(self, seed: Size, pocket: Pocket, last: Size) -> Bool {
+  proved require seed < @origins.size and last < @network.cell_count
+  claim result == @can_hold(seed, pocket.cells.size, pocket.area, last)
+
   if @origins[seed].max_cells is some(limit) and pocket.cells.size > limit - @sizes[seed] {
     return false
   }
@@ -40,31 +180,97 @@ fn Atlas.route_through(
   time: Int,
   edit sources: [u32?],
 ) -> List<Arrival> {
+  proved require @is_stretch(pocket) and pocket.neighbors == [seed]
+  proved require sources.size == @network.cell_count
+  claim @is_way_through(result, pocket) and every arrival in result { arrival.time == time }
+  claim never panics
+  claim terminates
+
   var route = List<Arrival>(), shore = Heap<Size>()
-  for cell in pocket.cells {
+  for done, cell in pocket.cells {
+    invariant is_heap(shore.items(), is_lower) and shore.items().all_distinct(each => each)
+    invariant every other in shore.items() { pocket.cells[..done].has(other) }
+    invariant every other in pocket.cells[..done] {
+      @knows_source(sources[other], other, [])
+        and shore.items().has(other) == (sources[other] is not none)
+    }
+
     sources[cell] = @lowest_claimed_neighbor(cell)
     if sources[cell] is not none { shore.push(cell, is_lower) }
   }
 
   while shore.pop(is_lower) is some(cell) {
+    decreases sources.count(source => source is none) + shore.size
+    invariant @is_in_order(route, pocket) and every arrival in route { arrival.time == time }
+    invariant is_shore(shore.items(), route, pocket.cells, sources)
+    invariant every other in pocket.cells {
+      visits(route, other) or @knows_source(sources[other], other, route)
+    }
+
+    spec work = sources.count(source => source is none) + shore.size
+    spec before = route
+    spec earlier = sources
+    prove pocket.cells.has(cell) and not visits(route, cell)
+    prove cell < sources.size and sources[cell] is not none
     from = sources[cell] else panic("a cell on the shore has a source")
+    prove @comes_next(Arrival { time, seed, cell, from: Size(from) }, route, pocket.cells)
     route.push(Arrival { time, seed, cell, from: Size(from) })
+    prove @is_in_order(route, pocket)
+    prove every other: Size {
+      visits(route, other) == (other == cell or visits(before, other))
+    }
+
     for exit in 0..@network.exit_count(cell) {
+      invariant sources.count(source => source is none) + shore.size == work
+      invariant is_shore(shore.items(), route, pocket.cells, sources)
+      invariant every other in pocket.cells {
+        if any tried in 0..exit { @network.crossing(cell, tried).to == other } {
+          sources[other] is some(source) and source == min(cell, Int(earlier[other] else u32(cell)))
+        } else {
+          sources[other] == earlier[other]
+        }
+      }
+
       next = @network.crossing(cell, exit).to
       if @is_claimed(next) { continue }
+      prove @is_listed(next, pocket)
+      prove pocket.cells.has(next)
       if sources[next] is none { shore.push(next, is_lower) }
       if sources[next] is not some(source) or cell < source { sources[next] = u32(cell) }
     }
   }
 
+  proof @covers_its_pocket(route, pocket)
+  proof @matches_its_pocket(route, pocket)
   route
 }
 
 fn Atlas.lowest_claimed_neighbor(self, cell: Size) -> u32? {
+  proved require cell < @network.cell_count
+  claim @knows_source(result, cell, [])
+  claim never panics
+
   var lowest: u32? = none
   for exit in 0..@network.exit_count(cell) {
+    invariant if lowest is some(from) {
+      @network.is_linked(cell, from) and @holder(from) is not none
+    }
+
+    invariant every tried in 0..exit {
+      if @is_claimed(@network.crossing(cell, tried).to) {
+        lowest is some(from) and from <= @network.crossing(cell, tried).to
+      }
+    }
+
     next = @network.crossing(cell, exit).to
     if @is_claimed(next) and (lowest is not some(other) or next < other) { lowest = u32(next) }
+  }
+
+  prove every from in 0..@network.cell_count {
+    @network.is_linked(from, cell) == @network.is_linked(cell, from)
+  } by {
+    if @network.is_linked(from, cell) { @network.links_go_both_ways(from, cell) }
+    if @network.is_linked(cell, from) { @network.links_go_both_ways(cell, from) }
   }
 
   lowest
