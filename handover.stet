@@ -34,6 +34,7 @@ pub fn Atlas.with_pockets_handed_over(self) -> Atlas {
   claim never panics
   claim terminates
 
+  // A pocket touches a region, so a map with no claims has none.
   prove every pocket in pockets { @history.size > 0 } by {
     prove @touches(pocket.neighbors[0], pocket.cells)
   }
@@ -48,29 +49,18 @@ pub fn Atlas.with_pockets_handed_over(self) -> Atlas {
 
     invariant every past in pockets[..done] { @has_dealt_with(past, filled) }
 
-    prove @is_stretch(pocket)
-    prove every arrival in filled.history[@history.size..] { not pocket.cells.has(arrival.cell) }
-    prove every cell in pocket.cells { filled.is_unclaimed(cell) }
     spec before = filled
     @hand_over(pocket, time, edit filled, edit sources)
-    prove every past in pockets[..done] { @has_dealt_with(past, filled) } by {
-      prove every arrival in filled.history[before.history.size..] {
-        not past.cells.has(arrival.cell)
-      }
 
+    // Pockets share no cells, so this undoes nothing that was settled for an earlier one.
+    prove every past in pockets[..done] { @has_dealt_with(past, filled) } by {
       @stays_dealt_with(past, before, filled)
     }
   }
 
-  spec handed = filled
-  prove every _, front in @turned_away { front.cell < filled.network.cell_count }
-
   // A seed that starts after its cell is handed over finds it taken, which holds nobody back.
   filled.turned_away =
     @turned_away.filter((_, front) => front.time <= time or not filled.is_claimed(front.cell))
-  prove every pocket in pockets { @has_dealt_with(pocket, filled) } by {
-    @stays_dealt_with(pocket, handed, filled)
-  }
 
   filled
 }
@@ -90,19 +80,14 @@ fn Atlas.hand_over(self, pocket: Pocket, time: Int, edit filled: Atlas, edit sou
 
   [seed] = pocket.neighbors else return
   route = @route_through(pocket, seed, time, edit sources)
-  prove @touches(seed, pocket.cells)
-  prove seed < @origins.size
-  prove every arrival in route { arrival.seed == seed and pocket.cells.has(arrival.cell) }
-  if not filled.has_room_for(seed, pocket, route[route.size - 1].cell) {
-    prove @has_withheld(pocket, filled)
-    return
-  }
+  if not filled.has_room_for(seed, pocket, route[route.size - 1].cell) { return }
 
   proof @matches_its_pocket(route, pocket)
   prove every cell in 0..@network.cell_count {
     @holder(cell) is none or filled.holder(cell) == @holder(cell)
   }
 
+  // Any claimed cell that the route sets out from is this region's, since no other touches it.
   prove every arrival in route {
     every from in 0..@network.cell_count {
       if @network.is_linked(from, arrival.cell) and @holder(from) is not none {
@@ -111,16 +96,12 @@ fn Atlas.hand_over(self, pocket: Pocket, time: Int, edit filled: Atlas, edit sou
     }
   } by {
     @network.links_go_both_ways(from, arrival.cell)
-    prove @is_listed(from, pocket)
   }
 
-  prove area_won(@network, route, seed) == pocket.area
-  spec start = filled.history.size
   filled.record_all(route, seed)
-  prove filled.history[start..start + pocket.cells.size] == route
-  prove @has_given(pocket, filled)
 }
 
+// Gives a whole route to a region that has room for it.
 fn Atlas.record_all(edit self, route: [Arrival], seed: Size) {
   proved require seed < @origins.size and route.size > 0
   proved require every i, arrival in route {
@@ -149,10 +130,7 @@ fn Atlas.record_all(edit self, route: [Arrival], seed: Size) {
       @holder(cell) == if visits(route[..i], cell) { some(seed) } else { (old self).holder(cell) }
     }
 
-    prove area_won(@network, route, seed)
-      == area_won(@network, route[..i], seed) + area_won(@network, route[i..], seed)
     prove area_won(@network, route[i..], seed) >= @network.area(arrival.cell)
-    prove area_won(@network, route[i..], seed) >= @network.area(route[route.size - 1].cell)
     @record(arrival)
   }
 }
@@ -211,11 +189,8 @@ fn Atlas.route_through(
     spec before = route
     spec earlier = sources
     prove pocket.cells.has(cell) and not visits(route, cell)
-    prove cell < sources.size and sources[cell] is not none
     from = sources[cell] else panic("a cell on the shore has a source")
-    prove @comes_next(Arrival { time, seed, cell, from: Size(from) }, route, pocket.cells)
     route.push(Arrival { time, seed, cell, from: Size(from) })
-    prove @is_in_order(route, pocket)
     prove every other: Size {
       visits(route, other) == (other == cell or visits(before, other))
     }
@@ -233,6 +208,8 @@ fn Atlas.route_through(
 
       next = @network.crossing(cell, exit).to
       if @is_claimed(next) { continue }
+
+      // A pocket is a whole stretch, so the route can't leave it.
       prove @is_listed(next, pocket)
       prove pocket.cells.has(next)
       if sources[next] is none { shore.push(next, is_lower) }
@@ -268,9 +245,6 @@ fn Atlas.lowest_claimed_neighbor(self, cell: Size) -> u32? {
 
   prove every from in 0..@network.cell_count {
     @network.is_linked(from, cell) == @network.is_linked(cell, from)
-  } by {
-    if @network.is_linked(from, cell) { @network.links_go_both_ways(from, cell) }
-    if @network.is_linked(cell, from) { @network.links_go_both_ways(cell, from) }
   }
 
   lowest

@@ -33,11 +33,6 @@ proof fn Atlas.stays_dealt_with(self, pocket: Pocket, before: Atlas, after: Atla
   claim @has_dealt_with(pocket, after)
 
   prove if @has_given(pocket, before) { @has_given(pocket, after) }
-  prove every cell in pocket.cells {
-    if before.is_unclaimed(cell) { after.is_unclaimed(cell) }
-  }
-
-  prove if @has_withheld(pocket, before) { @has_withheld(pocket, after) }
 }
 
 // Whether a part of the copy's history is the way through a pocket.
@@ -155,7 +150,6 @@ proof fn Atlas.has_all_or_none(self, piece: [Size], cells: [Size]) {
       every cell in piece { cells.has(cell) == cells.has(walk[0]) }
     }
   } by {
-    permutation_has_same_items(piece, walk)
     prove every j in 0..walk.size { cells.has(walk[j]) == cells.has(walk[0]) } by {
       @goes_with_the_first(walk, cells, j)
     }
@@ -190,9 +184,6 @@ proof fn Atlas.matches_its_pocket(self, route: [Arrival], pocket: Pocket) {
 
   spec cells = route.map(arrival => arrival.cell)
   prove cells.all_distinct(cell => cell)
-  prove pocket.cells.all_distinct(cell => cell)
-  prove every cell in cells { pocket.cells.has(cell) }
-  prove every cell in pocket.cells { cells.has(cell) }
   prove every cell in cells + pocket.cells {
     cells.count_of(cell) == 1 and pocket.cells.count_of(cell) == 1
   }

@@ -7,6 +7,7 @@ pub proof fn Atlas.hands_over_only_once(self, once: Atlas, twice: Atlas) {
   claim twice.history == once.history
   claim every seed: Size { twice.turned_away.get(seed) == once.turned_away.get(seed) }
 
+  // Each pocket that's left was one of the first map's, and still has no region with room for it.
   prove every pocket in once.pockets() {
     not once.has_given(pocket, twice) or pocket.neighbors.size != 1
   } by {
@@ -15,25 +16,8 @@ pub proof fn Atlas.hands_over_only_once(self, once: Atlas, twice: Atlas) {
       if each == pocket { identical(each, pocket) }
     }
 
-    prove @has_dealt_with(pocket, once)
-    prove once.is_stretch(pocket)
     if pocket.neighbors.size == 1 { @is_withheld_again(pocket, once, twice) }
   }
-
-  prove every pocket in once.pockets() {
-    if pocket.neighbors.size == 1 {
-      every cell in pocket.cells { twice.is_unclaimed(cell) }
-    }
-  }
-
-  if twice.history.get(once.history.size) is some(extra) {
-    prove is_from_a_pocket(extra, once.pockets())
-    prove not twice.is_unclaimed(extra.cell)
-  }
-
-  prove twice.history == once.history
-  prove once.history.last()?.time == @history.last()?.time
-  prove every cell: Size { twice.holder(cell) == once.holder(cell) }
 }
 
 // Whether two maps agree on who holds each of these cells' neighbors.
@@ -59,7 +43,6 @@ proof fn Atlas.was_a_pocket_before(self, pocket: Pocket, once: Atlas) {
   prove every arrival in once.history[@history.size..] {
     every cell in pocket.cells { not @network.is_linked(arrival.cell, cell) }
   } by {
-    prove is_from_a_pocket(arrival, @pockets())
     prove every given in @pockets() {
       if given.neighbors.size == 1 and given.cells.has(arrival.cell) {
         not @network.is_linked(arrival.cell, cell)
@@ -97,7 +80,6 @@ proof fn Atlas.is_one_stretch(self, a: Pocket, b: Pocket, cell: Size) {
   @has_all_or_none(b.cells, a.cells)
   same_members_sorted(a.cells, b.cells, (x, y) => x < y)
   prove every seed in a.neighbors { b.neighbors.has(seed) }
-  prove every seed in b.neighbors { a.neighbors.has(seed) }
   same_members_sorted(a.neighbors, b.neighbors, (x, y) => x < y)
 }
 
@@ -108,7 +90,6 @@ proof fn Atlas.is_withheld_again(self, pocket: Pocket, once: Atlas, twice: Atlas
   claim not once.has_given(pocket, twice)
 
   prove not @has_given(pocket, once)
-  prove @has_withheld(pocket, once)
   prove every first: List<Arrival> {
     every start in once.history.size..=twice.history.size - pocket.cells.size {
       if @is_way_through(first, pocket)
@@ -145,11 +126,6 @@ proof fn Atlas.has_one_order(
     spec last = count - 1
     @has_one_order(pocket, other, a, b, last)
     prove every cell: Size { visits(a[..last], cell) == visits(b[..last], cell) }
-    prove every cell in pocket.cells {
-      every from in 0..@network.cell_count {
-        @is_source(from, cell, a[..last]) == other.is_source(from, cell, b[..last])
-      }
-    }
 
     prove @comes_next(a[last], a[..last], pocket.cells)
       and other.comes_next(b[last], b[..last], pocket.cells)
