@@ -173,7 +173,7 @@ fn main() {
   linked to the region so far, and it comes from its lowest neighbor there.
 
 It finds the pockets, copies the map and puts each pocket's cells in order. For a lake of a million cells on a grid,
-that takes about a tenth of a second.
+that takes up to a tenth of a second, which is two to five times as long as `pockets()`.
 
 ## What's proved
 **Networks.** `Network.new` accepts exactly the links and rims that name its cells, up to 2^30 cells and
