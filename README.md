@@ -181,7 +181,7 @@ that takes up to a tenth of a second, which is two to five times as long as `poc
 A refusal names a link or a rim entry that's really at fault, or a size that's really too large.
 A grid has `width × height` cells, and its rim is its first and last rows and columns. One with at most
 2^28 cells is never refused. Every area is 1 at first. `with_areas` gives each cell the area that you listed,
-keeps the links and the rim, and refuses just what's said above, in that order.
+keeps the links and the rim, and refuses only a wrong count, a negative area or too large a total, in that order.
 
 **Whenever `grow` returns a map:**
 - Every region is joined to its seed through its own cells, along links that you supplied.
@@ -191,28 +191,29 @@ keeps the links and the rim, and refuses just what's said above, in that order.
   the time given above. The delay from noise is worked out in floats. It's within 0.51 of a tick of
   `cost × pace × roughness × noise`, if `cost × pace` is at most 10^9, roughness at most 1,000 and the
   time at most 2^62.
-- No front is passed over. Its cell went to one that arrived no later, or its region was full by then,
-  or the cell didn't fit by then and its seed was held back by then.
-- A seed is only held back by a real front of its own, whose cell was still free and didn't fit.
-- Cells are claimed in order of time. A front that has set out, whose cell is free and whose region isn't
-  full and has room for it, never waits for one that's later in the stated order: by time, then by seed,
-  and then by cell.
+- A front takes its cell, unless another got there first or won the tie, its region is full, or the cell
+  doesn't fit. If only the fit stops it, its seed is held back by that tick. A front that's too late for an Int
+  never arrives, and is covered below.
+- A seed is only held back if one of its own fronts reached a free cell that didn't fit.
+- Cells are claimed in order of time. Among fronts that have set out and can take their cells, a tie goes to
+  the seed that's listed first, and then to the lowest cell.
 - A seed that's overtaken before its start time never grows, and no seed grows early.
 
-**When `grow` fails.** It never returns a map for a seed that isn't on a cell, or for bad noise, and it
-only fails for the reason that it gives. It refuses a time exactly when, after the last tick that an Int
-can hold, a region that isn't full has a way into a free cell that fits. So a crossing that no front needs
-can be as slow as you like, and a map is never cut short. It always ends, if your cost function does. On
-valid input it always returns a map, for any network and any number of seeds, if costs are at most
-1,000,000, paces 100, roughness 10 and starts 2^61.
+**When `grow` fails:**
+- It refuses bad noise and a seed that isn't on a cell, and the reason that it gives is always true.
+- It refuses a time exactly when some region could still take a cell after the last tick that an Int can hold.
+  So a map is never cut short, and a crossing that no front needs can be as slow as you like.
+- It always ends, if your cost function does.
+- Valid input always gets a map, for any network and any number of seeds, if costs are at most 1,000,000,
+  paces 100, roughness 10 and starts 2^61.
 
 **Of every map, at any moment:**
 - `at(time)` has exactly the cells that had been claimed by then, and is connected and within limits too.
-  It has just the fronts that had been turned away by then, which decide who's held back.
+  Only fronts that had been turned away by then hold a seed back.
 - A region's area is the sum of its cells' areas, and so is a pocket's.
 - Where every area is 1, a region's area is its number of cells, and any cell fits until it's full.
-- `owners`, `arrival_times`, `regions` and `sizes` agree with the history, and `fate` with that and the
-  fronts that were turned away.
+- `owners`, `arrival_times`, `regions` and `sizes` agree with the history. `fate` agrees with the history,
+  the limits and the fronts that were turned away.
 - `borders` has each pair of regions that a link joins, once and in order, with just the crossings
   between them.
 - `pockets` has each whole stretch of unclaimed cells that touches a region and isn't on the rim, once
@@ -223,17 +224,17 @@ valid input it always returns a map, for any network and any number of seeds, if
 - Every region is joined to its seed and within its limits, and took no cell once it was full. All that's proved
   of every map holds too.
 - Every other claimed cell is from a pocket that touched only its new owner, and has the tick of the latest claim.
-- Each pocket that touches one region either went whole, with its cells in the stated order and from the stated
-  neighbors, or is wholly free, and its region in the copy has no room for it.
-- Nobody is newly held back. A front that was turned away is forgotten just if it came after the latest claim, and
-  its cell is taken in the copy.
+- A pocket that touches one region goes whole, with its cells in the stated order and from the stated neighbors.
+  It only stays free, all of it, if that region in the copy has no room for it or would be full before its last cell.
+- Nobody is newly held back. A seed that was held back stays so, unless it's now full, or the cell that didn't fit
+  was handed over at a tick before its front arrived.
 - Handing over again changes neither the history nor who's held back.
 
-**Where the proofs stop.** Those of `grow` are checked for kinds that are Ints, with a cost function that
-reads an arbitrary table (proved.stet), and for the demo's. That it always returns a map, and never
-panics, is proved for the table alone, since your own cost function could panic. What's said above of the
-other calls is proved whenever they return. No proof covers running out of memory, and all rely on the
-claims of Stet's own libraries.
+**Where the proofs stop.** `grow` is proved for two cost functions: the demo's, and one that stands in for yours
+by looking its costs up in any table, with Ints as kinds (proved.stet). Only with the table is it proved to return
+a map and never panic, since your own cost function could panic. Apart from handing over, what's said above of the
+other calls holds whenever they return, and doesn't rule out a panic. No proof covers running out of memory, and
+all rely on the claims of Stet's own libraries.
 
 ## What's only tested
 - `enclaves` is compared with a slow model, on thousands of small networks and on meshes of up to 144
