@@ -31,3 +31,34 @@ These follow from README.md and NOTES.md, so they aren't bugs, but they could hu
 4. **One huge lake takes two to six times as long to hand over as to find,** where the ticket asks for about as
    long. With a million cells, it took 120 ms against 30 on a grid, and 680 against 250 with the cells numbered at
    random. Is that close enough?
+
+## 2027-01-08, at 504956d
+**No bug found.** This review looked where the one above didn't. Its four questions are still open.
+
+### What I tried
+- Known answers: 3,000 square, diagonal and hexagonal grids of up to 90 by 90, with late starts and many ties. Every
+  owner and time matched the formula for distance.
+- 3,000 worlds of up to 3,600 cells and 120 seeds, some wrapped like a globe. Their 163,752 enclaves matched a flood
+  fill. The maps stayed the same when I shuffled and flipped the links, scaled times and areas, moved the clock,
+  added limits that are never reached, or left out the seeds that got nothing.
+- Other builds: 5,000 worlds with times and areas beyond 2^53 printed the same natively, as JavaScript, as Wasm and
+  from four Python threads. One network and one atlas, shared by four cores, gave the same answers as on one.
+- Larger and denser input: 16.8 million hexagons (55 s to grow, 4.1 GB), 3,000 cells that are all linked to each
+  other (10 s), a cube of 3.4 million cells (14 s), 4 million seeds, and a network of 2^30 cells.
+- `stet release` of eight more importers. Among them, cost functions recurse, may panic, may never end, use a pure
+  port or call `grow` themselves, and one program has `must only panic explicitly`. All passed. So did `stet release`
+  and `stet publish` of the package, and `stet prove deps` in an importer.
+
+### For the owner to decide
+5. **On a globe, a country that claims the rim cell surrounds the whole world.** README.md says to name an ocean cell
+   as the rim, but not that it should be one that nobody can enter. I wrapped a grid of 36 by 18 with three islands,
+   a country on each, and one ocean cell as the rim. One country sails, and its 60 cells include that cell. The other
+   516 cells of ocean are then a pocket, and both other countries are its enclaves, though neither touches it.
+   Should README.md warn of that?
+6. **`stet publish` passes with 11 `not-assumed` warnings,** all in twice.stet, the proof that handing over twice
+   changes nothing. It says that programs which trust the package will then have to prove for themselves every claim
+   that they rely on. Importers of a local copy do so already, and my slowest release of one took over two minutes.
+   Should this be mended before the package is published?
+7. **Results take some work to pass on.** An importer can't compare two atlases with `==`, give `history` to
+   `json.encode`, or export a function to Python that fails with the package's errors. Each is refused when the
+   program is checked or built, and nothing promises them. Are they wanted?
