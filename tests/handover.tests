@@ -5,10 +5,20 @@ fn walker(cell: Int) -> Seed<Kind> { Seed { cell, kind: :walker } }
 
 fn grid() -> Network { Network.square_grid(3, 3) }
 
+// The same cells and links as `grid`, with another rim.
+fn grid_with_rim(rim: [Int]) -> Network {
+  across = [0, 1, 3, 4, 6, 7].map(a => Link { a, b: a + 1 })
+  down = List.filled_by(6, a => Link { a, b: a + 3 })
+  Network.new(9, across + down, rim)
+}
+
+fn row_links(cell_count: Size) -> List<Link> {
+  List.filled_by(cell_count - 1, cell => Link { a: cell, b: cell + 1 })
+}
+
 // A row of cells with these areas, and one of them as its rim.
 fn strip(areas: [Int], rim: Int) -> Network {
-  links = List.filled_by(areas.size - 1, cell => Link { a: cell, b: cell + 1 })
-  Network.new(areas.size, links, rim: [rim]).with_areas(areas)
+  Network.new(areas.size, row_links(areas.size), rim: [rim]).with_areas(areas)
 }
 
 fn grow_around(water: [Int], network: Network, seeds: [Seed<Kind>]) -> Atlas {
@@ -126,4 +136,40 @@ test "a region is still held back by a cell that stays free" {
   filled = atlas.with_pockets_handed_over()
   expect draw(filled) == ".aa" and filled.fate(0) == :held_back
   expect filled.at(99).fate(0) == :has_room
+}
+
+test "with no rim, the first seed isn't handed the open country" {
+  seeds = [walker(0), Seed { ..walker(999), start: 5 }]
+  moment = grow_around([], Network.new(1000, row_links(1000)), seeds).at(0)
+  filled = moment.with_pockets_handed_over()
+  expect filled.sizes == [1, 0] and filled.owner(0) == 0 and filled.fate(1) == :waiting
+  expect filled.pockets()
+    == [Pocket { cells: List.filled_by(999, cell => cell + 1), neighbors: [0], area: 999 }]
+}
+
+test "with no rim, even a lake stays free" {
+  filled = grow_around([4], grid_with_rim([]), [walker(0)]).with_pockets_handed_over()
+  expect filled.sizes == [8]
+  expect filled.pockets() == [Pocket { cells: [4], neighbors: [0], area: 1 }]
+}
+
+test "one rim cell is enough for a lake to go, unless its region is full" {
+  network = grid_with_rim([8])
+  expect handed(grow_around([4], network, [walker(0)]))
+    == [Arrival { time: 400, seed: 0, cell: 4, from: 1 }]
+
+  full = grow_around([4], network, [Seed { ..walker(0), max_cells: 8 }]).with_pockets_handed_over()
+  expect full.sizes == [8] and full.fate(0) == :full
+  expect full.pockets() == [Pocket { cells: [4], neighbors: [0], area: 1 }]
+}
+
+test "a lone region is handed all of its piece, if only another piece has a rim cell" {
+  links = [0, 2, 3, 4].map(a => Link { a, b: a + 1 })
+  seeds = [walker(2), Seed { ..walker(5), start: 5 }]
+
+  one = grow_around([], Network.new(6, links, rim: [0]), seeds).at(0).with_pockets_handed_over()
+  expect draw(one) == "..aaaa" and one.fate(1) == :overtaken(0)
+
+  both = grow_around([], Network.new(6, links, rim: [0, 5]), seeds).at(0).with_pockets_handed_over()
+  expect draw(both) == "..a..." and both.fate(1) == :waiting and both.pockets().is_empty()
 }
