@@ -5,6 +5,10 @@ part of atlas
 // region, if it has room for all of it. Those cells are claimed at the tick of the latest claim.
 pub fn Atlas.with_pockets_handed_over(self) -> Atlas {
   spec pockets = @pockets()
+  spec has_rim = any cell in 0..@network.cell_count { @network.is_rim(cell) }
+
+  // With no rim, the copy is the same as the map.
+  claim has_rim or identical(result, self)
 
   // No claimed cell changes its owner or its time.
   claim identical(result.network, @network) and result.origins == @origins

@@ -42,6 +42,7 @@ fn with_pocket(
 }
 
 fn modeled_history(layout: Layout, seeds: [Seed<Int>], atlas: Atlas) -> List<Arrival> {
+  if layout.rim.is_empty() { return atlas.history }
   var history = atlas.history
   for pocket in modeled_pockets(layout, atlas).filter(pocket => pocket.neighbors.size == 1) {
     history = with_pocket(layout, seeds, history, pocket.cells, pocket.neighbors[0]) else continue
@@ -104,6 +105,11 @@ fn expect_no_harm(layout: Layout, seeds: [Seed<Int>], atlas: Atlas, filled: Atla
 fn expect_modeled_moments(world: World) {
   for time in [0, 2, 4, Int.max_value()] {
     expect_modeled_handover(layout_of(world), seeds_of(world), grown(world).at(time))
+  }
+
+  // A world with no rim hands over nothing, so it's tried with one too.
+  if world.rim.is_empty() and world.plants.first() is some(plant) {
+    expect_modeled_moments(World { ..world, rim: [plant.cell] })
   }
 }
 
