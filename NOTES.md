@@ -23,6 +23,7 @@
 11. A pocket is handed over whole or not at all, and only to a region that's the only one to touch it. That makes
     a copy of the map, never fails, and changes no claimed cell's owner or time.
 12. Handing over a second time changes nothing.
+13. On a network with no rim cell, handing over changes nothing, at any moment.
 
 ## Other rules
 - A front that reaches a seed's cell at exactly its start time is in an ordinary tie with it.

@@ -39,8 +39,8 @@ demo/main.stet draws a fantasy map at three moments of its history. Build it wit
 ## What you supply
 **A network.** Cells are numbered from 0. `Network.new(cell_count, links, rim)` takes any list of
 `Link { a, b, length }`, such as a mesh or a Voronoi diagram. The rim is the cells on the map's edge, and
-only matters to pockets and enclaves. If you leave it out, all free land beside a region is a pocket, and
-there are no enclaves. A globe has no edge, so name an ocean cell as its rim.
+only matters to pockets and enclaves. If you leave it out, all free land beside a region is a pocket, none is
+handed over, and there are no enclaves. A globe has no edge, so name an ocean cell as its rim.
 `Network.square_grid(width, height, diagonals)` and `Network.hex_grid(width, height)` are ready-made, with
 cell `y * width + x` and sides of length 100. Diagonals have length 141, and let a front slip between two
 cells that meet at a corner.
@@ -163,8 +163,10 @@ fn main() {
 }
 ```
 
-- A pocket that touches just one region goes to it whole. Any other pocket stays free. Remember that without a
-  rim, all free land beside a region is a pocket.
+- A pocket that touches just one region goes to it whole. Any other pocket stays free.
+- **It needs a rim,** since nothing else tells a lake from open country. On a network with no rim cell, nothing is
+  handed over, and the copy is the same as the map. If a network is in separate pieces, each needs a rim cell of its
+  own, or a lone region there can still be handed all of its piece.
 - **Limits still hold.** A pocket stays free if its region has no room for all of it, after the pockets before it,
   or would be full before the pocket's last cell, even though that has area 0.
 - This isn't growth, so costs, barriers, pace and noise play no part. The cells count as claimed at the tick of the
@@ -219,7 +221,8 @@ keeps the links and the rim, and refuses only a wrong count, a negative area or 
 - `pockets` has each whole stretch of unclaimed cells that touches a region and isn't on the rim, once
   and in order, with just the regions that touch it. It has nothing else.
 
-**Handing over pockets** always ends, and never fails or panics. In the copy:
+**Handing over pockets** always ends, and never fails or panics. If the network has no rim cell, the copy is the same
+as the map. Otherwise, in the copy:
 - The history starts with the map's, so no claimed cell changes its owner or its time.
 - Every region is joined to its seed and within its limits, and took no cell once it was full. All that's proved
   of every map holds too.

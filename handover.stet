@@ -3,12 +3,12 @@ part of atlas
 
 // Returns a copy of the map, in which each pocket that touches just one region belongs to that
 // region, if it has room for all of it. Those cells are claimed at the tick of the latest claim.
+// On a network with no rim cell, nothing tells a lake from open country, so nothing is handed over.
 pub fn Atlas.with_pockets_handed_over(self) -> Atlas {
   spec pockets = @pockets()
-  spec has_rim = any cell in 0..@network.cell_count { @network.is_rim(cell) }
 
   // With no rim, the copy is the same as the map.
-  claim has_rim or identical(result, self)
+  claim @network.has_rim() or identical(result, self)
 
   // No claimed cell changes its owner or its time.
   claim identical(result.network, @network) and result.origins == @origins
@@ -21,12 +21,15 @@ pub fn Atlas.with_pockets_handed_over(self) -> Atlas {
   }
 
   // Each such pocket goes whole and in the stated order, or else stays free for lack of room.
-  claim every pocket in pockets { @has_dealt_with(pocket, result) }
+  claim if @network.has_rim() {
+    every pocket in pockets { @has_dealt_with(pocket, result) }
+  }
 
   // It holds nobody back, and only forgets a later front whose cell is no longer free.
   claim every seed: Size {
     result.turned_away.get(seed)
-      == if @turned_away.get(seed) is some(front)
+      == if @network.has_rim()
+          and @turned_away.get(seed) is some(front)
           and front.time > (@history.last()?.time else front.time)
           and result.holder(front.cell) is not none {
             none
@@ -37,6 +40,8 @@ pub fn Atlas.with_pockets_handed_over(self) -> Atlas {
 
   claim never panics
   claim terminates
+
+  if not @network.has_rim() { return self }
 
   // A pocket touches a region, so a map with no claims has none.
   prove every pocket in pockets { @history.size > 0 } by {

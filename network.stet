@@ -224,6 +224,12 @@ pub fn Network.is_rim(self, cell: Size) -> Bool {
   @tables.is_rim[cell]
 }
 
+internal fn Network.has_rim(self) -> Bool {
+  claim result == any cell in 0..@cell_count { @is_rim(cell) }
+
+  @tables.is_rim.has(true)
+}
+
 // Returns every step that leads out of a cell.
 pub fn Network.crossings(self, from: Size) -> List<Crossing> {
   require from < @cell_count

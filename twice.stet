@@ -7,16 +7,26 @@ pub proof fn Atlas.hands_over_only_once(self, once: Atlas, twice: Atlas) {
   claim twice.history == once.history
   claim every seed: Size { twice.turned_away.get(seed) == once.turned_away.get(seed) }
 
-  // Each pocket that's left was one of the first map's, and still has no region with room for it.
-  prove every pocket in once.pockets() {
-    not once.has_given(pocket, twice) or pocket.neighbors.size != 1
-  } by {
-    @was_a_pocket_before(pocket, once)
-    prove every each in @pockets() {
-      if each == pocket { identical(each, pocket) }
+  if @network.has_rim() {
+    // Each pocket that's left was one of the first map's, and still has no region with room for it.
+    prove every pocket in once.pockets() {
+      not once.has_given(pocket, twice) or pocket.neighbors.size != 1
+    } by {
+      @was_a_pocket_before(pocket, once)
+      prove every each in @pockets() {
+        if each == pocket { identical(each, pocket) }
+      }
+
+      if pocket.neighbors.size == 1 { @is_withheld_again(pocket, once, twice) }
     }
 
-    if pocket.neighbors.size == 1 { @is_withheld_again(pocket, once, twice) }
+    // So a pocket with one neighbor stays free, and no other could have gone.
+    prove once.network.has_rim()
+    prove every pocket in once.pockets() {
+      pocket.neighbors.size != 1 or every cell in pocket.cells { twice.is_unclaimed(cell) }
+    }
+
+    prove twice.history.size == once.history.size
   }
 }
 

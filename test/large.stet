@@ -106,7 +106,8 @@ fn many_ponds() {
   count = side * side
   links = List.filled_by(count - 1, cell => Link { a: 0, b: cell + 1 })
   seeds = [Seed { cell: 0, kind: 0, max_cells: count / 2 }]
-  filled = grow(Network.new(count, links), seeds, (_, _) => none).with_pockets_handed_over()
+  network = Network.new(count, links, rim: [0])
+  filled = grow(network, seeds, (_, _) => none).with_pockets_handed_over()
   confirm(filled.regions() == [List.filled_by(count / 2, cell => cell)], "the ponds that fit")
   confirm(filled.pockets().size == count / 2, "the ponds that don't")
 }
