@@ -24,6 +24,7 @@
     a copy of the map, never fails, and changes no claimed cell's owner or time.
 12. Handing over a second time changes nothing.
 13. On a network with no rim cell, handing over changes nothing, at any moment.
+14. Programs that trust the published package can assume all of its claims.
 
 ## Other rules
 - A front that reaches a seed's cell at exactly its start time is in an ordinary tie with it.

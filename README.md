@@ -252,5 +252,7 @@ all rely on the claims of Stet's own libraries.
   proof only says that they follow the same formula in floats.
 - test/importer.sh adds the package to a new project, runs the examples above, prints each kind of result
   and proves that project. test/large.stet runs a million cells.
+- slow/publish.sh checks that programs which trust the published package can assume its claims. `stet prove` doesn't
+  show that. The script takes a few minutes, so `stet test` leaves it out: run it after you change code or a proof.
 
 Indexes and arithmetic that aren't proved safe are checked at run time.

@@ -38,6 +38,9 @@ pub fn Atlas.with_pockets_handed_over(self) -> Atlas {
           }
   }
 
+  // This lets a proof about the copy use the claims of `pockets`, which could run out of memory.
+  claim if @network.has_rim() and @history.size > 0 { @pockets() returns _ }
+
   claim never panics
   claim terminates
 

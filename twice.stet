@@ -2,6 +2,8 @@
 part of atlas
 
 pub proof fn Atlas.hands_over_only_once(self, once: Atlas, twice: Atlas) {
+  // A call could run out of memory, so a proof for any importer has to be told that it returned.
+  require @with_pockets_handed_over() returns _, once.with_pockets_handed_over() returns _
   require identical(once, @with_pockets_handed_over())
   require identical(twice, once.with_pockets_handed_over())
   claim twice.history == once.history
@@ -41,6 +43,7 @@ spec fn Atlas.agrees_around(self, cells: [Size], other: Atlas) -> Bool {
 
 // No link joins two pockets, so handing over one doesn't change what lies around another.
 proof fn Atlas.was_a_pocket_before(self, pocket: Pocket, once: Atlas) {
+  require @network.has_rim(), @with_pockets_handed_over() returns _
   require identical(once, @with_pockets_handed_over())
   require once.is_stretch(pocket), once.is_enclosed(pocket)
   claim @pockets().has(pocket) and @agrees_around(pocket.cells, once)

@@ -1,21 +1,24 @@
 #!/bin/sh
 # Publishing proves every claim again, for any importer, which is stricter than `stet prove`. If even
 # one fails, it still succeeds, but programs that trust the package can assume none of them.
+# Run this from the package's folder.
 set -eu
 
-cd "$(dirname "$0")/.."
 scratch=$(mktemp -d)
 trap 'rm -rf "$scratch"' EXIT
-mkdir "$scratch/releases"
+
+# Publishing writes package.proved beside the source, so it's given a copy.
+cp -R . "$scratch/territories"
+cd "$scratch/territories"
+mkdir ../releases
 
 fail() {
-  cat "$scratch/report" >&2
+  cat ../report >&2
   echo "wrong: $1" >&2
   exit 1
 }
 
-stet publish "$scratch/releases" territories 1.0 > "$scratch/report" 2>&1 ||
-  fail "the package can't be published"
-if grep -q not-assumed "$scratch/report"; then fail "a claim isn't proved for every importer"; fi
-grep -qF 'Programs that trust territories will assume its claims.' "$scratch/report" ||
+stet publish ../releases 1.0 > ../report 2>&1 || fail "the package can't be published"
+if grep -q not-assumed ../report; then fail "a claim isn't proved for every importer"; fi
+grep -qF 'Programs that trust territories will assume its claims.' ../report ||
   fail "programs that trust the package won't assume its claims"
