@@ -40,10 +40,14 @@ demo/main.stet draws a fantasy map at three moments of its history. Build it wit
 **A network.** Cells are numbered from 0. `Network.new(cell_count, links, rim)` takes any list of
 `Link { a, b, length }`, such as a mesh or a Voronoi diagram. The rim is the cells on the map's edge, and
 only matters to pockets and enclaves. If you leave it out, all free land beside a region is a pocket, none is
-handed over, and there are no enclaves. A globe has no edge, so name an ocean cell as its rim.
+handed over, and there are no enclaves.
 `Network.square_grid(width, height, diagonals)` and `Network.hex_grid(width, height)` are ready-made, with
 cell `y * width + x` and sides of length 100. Diagonals have length 141, and let a front slip between two
 cells that meet at a corner.
+
+A globe has no edge, so name all of its open ocean as the rim. A cell or two isn't safe, because **a region that
+claims or surrounds every rim cell encloses the rest of the world**: the free cells beyond it are pockets, and the
+other regions are enclaves.
 
 **Areas,** if cells differ in size. `network.with_areas(areas)` returns any network, a grid included, with
 an area for each cell: a whole number, 0 or more, which may as well be people or farmland. Otherwise every

@@ -58,6 +58,32 @@ test "with no rim, all free land beside a region is a pocket, and no region is a
     and atlas.enclaves().is_empty()
 }
 
+// Six cells lie in a ring, and cells 0 and 3 are each a whole region.
+fn ring(rim: [Int]) -> Atlas {
+  links = List.filled_by(6, a => Link { a, b: (a + 1) % 6 })
+  seeds = [0, 3].map(cell => Seed { cell, kind: Kind.walker, max_cells: 1 })
+  grow(Network.new(6, links, rim), seeds, (_, _) => 100)
+}
+
+test "a region that claims every rim cell encloses the rest of the world" {
+  atlas = ring(rim: [0])
+  expect atlas.pockets().map(pocket => pocket.cells) == [[1, 2], [4, 5]]
+  expect atlas.enclaves() == [Enclave { seed: 1, host: 0 }]
+}
+
+test "a region that surrounds every rim cell encloses the rest of the world" {
+  network = Network.new(4, List.filled_by(3, a => Link { a, b: a + 1 }), rim: [0])
+  seeds = [1, 3].map(cell => Seed { cell, kind: Kind.walker, max_cells: 1 })
+  atlas = grow(network, seeds, (_, _) => 100)
+  expect atlas.pockets().map(pocket => pocket.cells) == [[2]]
+  expect atlas.enclaves() == [Enclave { seed: 1, host: 0 }]
+}
+
+test "a region that claims only some of a wide rim encloses nothing" {
+  atlas = ring(rim: [0, 1, 2, 4, 5])
+  expect atlas.pockets().is_empty() and atlas.enclaves().is_empty()
+}
+
 // Returns the cells that can be reached from `first` without leaving the open ones.
 pub fn reachable(layout: Layout, first: Size, is_open: fn(Size) -> Bool) -> Set<Size> {
   var reached = Set.of([first])

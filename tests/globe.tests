@@ -28,7 +28,8 @@ test "a country that sails on a globe encloses neither the ocean nor other islan
     Seed { cell: capitals[2], kind: Kind.walker },
   ]
 
-  atlas = grow(globe(rim: [capitals[0] + 2]), seeds, (kind, step) => {
+  ocean = List.filled_by(width * height, cell => Int(cell)).filter(cell => is_ocean(cell))
+  atlas = grow(globe(rim: ocean), seeds, (kind, step) => {
     if kind == :walker and is_ocean(step.to) { none } else { 100 }
   })
 
