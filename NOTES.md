@@ -1,9 +1,7 @@
 # Notes
 
 ## Open questions about the spec
-- Should handing over a pocket be allowed to break a region's limits? The ticket gives a pocket to the one region
-  that it touches, and doesn't mention limits, but SPEC.md keeps every region within them. So for now a pocket
-  stays free if its region has no room for all of it, or would be full with some of its cells (of area 0) to go.
+None.
 
 ## Rules that must always hold
 1. Every region is in one piece, joined to its seed through its own cells.

@@ -1,4 +1,5 @@
 # Reviews
+The owner has settled questions 1 to 7 below: 3, 5 and 6 are mended, and the others need no change.
 
 ## 2027-01-08, at 091d740
 **No bug found.**

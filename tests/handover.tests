@@ -110,6 +110,13 @@ test "a region takes no pocket that would have it claim a cell of area 0 once it
   expect draw(atlas.with_pockets_handed_over()) == picture
 }
 
+test "a lake that fits exactly makes its region full, unless its last cell has area 0" {
+  (areas, picture, fate) = each(([1, 0, 5], "aaa", Fate.full), ([1, 5, 0], "a..", Fate.has_room))
+  atlas = grow_around([1, 2], strip(areas, rim: 0), [Seed { ..walker(0), max_area: 6 }])
+  filled = atlas.with_pockets_handed_over()
+  expect draw(filled) == picture and filled.fate(0) == fate
+}
+
 test "a pocket can be handed over at the last tick, and have nearly all the area that there is" {
   most = Int.max_value()
   seed = Seed { ..walker(1), start: most, max_area: most }
