@@ -15,10 +15,6 @@ pub proof fn Atlas.hands_over_only_once(self, once: Atlas, twice: Atlas) {
       not once.has_given(pocket, twice) or pocket.neighbors.size != 1
     } by {
       @was_a_pocket_before(pocket, once)
-      prove every each in @pockets() {
-        if each == pocket { identical(each, pocket) }
-      }
-
       if pocket.neighbors.size == 1 { @is_withheld_again(pocket, once, twice) }
     }
 
