@@ -44,14 +44,14 @@ pub fn Atlas.with_pockets_handed_over(self) -> Atlas {
   claim never panics
   claim terminates
 
-  if not @network.has_rim() { return self }
-
   // A pocket touches a region, so a map with no claims has none.
   prove every pocket in pockets { @history.size > 0 } by {
     prove @touches(pocket.neighbors[0], pocket.cells)
   }
 
   time = @history.last()?.time else return self
+  if not @network.has_rim() { return self }
+
   var filled = self, sources: List<u32?> = List.filled(@network.cell_count, none)
   for done, pocket in @pockets() {
     invariant @is_start_of(filled)
