@@ -1,3 +1,5 @@
+import ./tests/pictures { refusal }
+
 type Cell = Int where 0 <= it < 5
 
 test "each link can be crossed in both directions, once, and nothing else can" (
@@ -26,6 +28,15 @@ test "a link or a rim entry has to name a cell" {
   expect Network.new(2, [Link { a: 0, b: 1 }, Link { a: missing, b: 1 }]) fails :bad_link(1)
   expect Network.new(2, [Link { a: 0, b: missing }]) fails :bad_link(0)
   expect Network.new(2, [], rim: [0, missing]) fails :bad_rim(1)
+}
+
+test "a refusal says what's wrong, and names a bad link before a bad rim entry" {
+  expect refusal(() => Network.new(2, [Link { a: 0, b: 2 }], rim: [0, 5]))
+    == "link 0 names a cell that isn't in the network"
+  expect refusal(() => Network.new(2, [Link { a: 0, b: 1 }], rim: [0, 5]))
+    == "rim entry 1 names a cell that isn't in the network"
+  expect refusal(() => Network.square_grid(40_000, 40_000))
+    == "a network can have at most 2^30 cells and 2^30 links"
 }
 
 expect Network.new(0, []).cell_count == 0

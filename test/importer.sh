@@ -35,6 +35,25 @@ END
   grep -q '^stopped: Where' logged
 done
 
+# So does each of these mistakes. With no argument, every number is just in range.
+cat > src/main.stet <<'END'
+import local/territories { Network, Seed, grow }
+
+fn slip(mistake: Str) -> Int { Env.args().count(argument => argument == mistake) }
+
+fn main() {
+  seeds = [Seed { cell: 0, kind: 0, pace: 1 - slip("pace") }]
+  cost = -slip("cost")
+  atlas = grow(Network.square_grid(3, 1), seeds, (_, _) => cost)
+  Console.print("{atlas.owner(2 + slip("cell")) == 0} {atlas.fate(slip("seed"))}")
+}
+END
+test "$(stet run)" = "true has_room"
+for mistake in cell:Require seed:Require pace:Where cost:Where; do
+  if stet run -- "${mistake%:*}" 2> logged; then exit 1; fi
+  grep -q "^stopped: ${mistake#*:}" logged
+done
+
 run_example <<'END'
 import local/territories { Cost, Crossing, Link, Network, Seed, grow }
 

@@ -1,4 +1,4 @@
-import territories { Atlas, Border, Crossing, Network, Seed, grow }
+import territories { Atlas, Border, Crossing, Link, Network, Seed, grow }
 import ./layouts { Layout, mesh, settled }
 import ./pictures { Kind, one_tick, row }
 import ./worlds { World, busy_world, grown, layout_of }
@@ -16,6 +16,18 @@ test "regions that meet at a corner share a border if there are diagonals" {
   expect grow(Network.square_grid(2, 2), seeds, one_tick).borders().is_empty()
   expect grow(Network.square_grid(2, 2, diagonals: true), seeds, one_tick).borders()
     == [Border { a: 0, b: 1, crossings: [Crossing { from: 0, to: 3, link: 2, length: 141 }] }]
+}
+
+test "a border has each repeated link, and none that joins a cell to itself" {
+  links = [Link { a: 0, b: 0 }, Link { a: 0, b: 1, length: 7 }, Link { a: 1, b: 0, length: 9 }]
+  seeds = [1, 0].map(cell => Seed { cell, kind: Kind.walker })
+  crossings = [
+    Crossing { from: 1, to: 0, link: 1, length: 7 },
+    Crossing { from: 1, to: 0, link: 2, length: 9 },
+  ]
+
+  expect grow(Network.new(2, links), seeds, (_, _) => 100).borders()
+    == [Border { a: 0, b: 1, crossings }]
 }
 
 fn expect_modeled_borders(layout: Layout, atlas: Atlas) {

@@ -1,5 +1,5 @@
 import territories { Arrival, Link, Network, Seed, grow }
-import ./pictures { Kind, draw, one_tick, row }
+import ./pictures { Kind, draw, one_tick, refusal, row }
 
 fn walker(cell: Int) -> Seed<Kind> { Seed { cell, kind: :walker } }
 
@@ -185,4 +185,31 @@ test "a delay that's too large is refused" {
   seeds = [Seed { ..walker(0), roughness: F64.max_value() }]
   expect grow(row(2), seeds, (_, _) => 9, [0.0, 1.0]) fails :time_overflow(0)
   expect grow(row(2), seeds, (_, _) => 9, [0.0, 0.0]).arrival_times() == [0, 9]
+}
+
+test "if several regions could go on too late, the error names the one at the lowest cell" {
+  seeds = [3, 0].map(cell => Seed { ..walker(cell), start: Int.max_value() })
+  expect refusal(() => grow(row(4), seeds, (_, _) => 100))
+    == "a front of seed 1 would arrive later than an Int can hold"
+}
+
+test "a cell that's reached by two ways at once comes from the lower neighbor" {
+  links = [(2, 3), (0, 2), (1, 3), (0, 1)].map(((a, b)) => Link { a, b })
+  network = Network.new(4, each(links, links.reversed()))
+  atlas = grow(network, [walker(0)], (_, step) => if step.to == step.from + 2 { 50 } else { 100 })
+  expect atlas.history[1..] == [
+    Arrival { time: 50, seed: 0, cell: 2, from: 0 },
+    Arrival { time: 100, seed: 0, cell: 1, from: 0 },
+    Arrival { time: 150, seed: 0, cell: 3, from: 1 },
+  ]
+}
+
+test "growing is refused for the count of noise, then for its range, and then for a seed's cell" {
+  seeds = [Seed { ..walker(2), roughness: 1.0 }]
+  expect refusal(() => grow(row(2), seeds, (_, _) => 100, [0.5]))
+    == "roughness needs one number of noise for each cell"
+  expect refusal(() => grow(row(2), seeds, (_, _) => 100, [0.5, 1.5]))
+    == "the noise for cell 1 isn't from 0 to 1"
+  expect refusal(() => grow(row(2), seeds, (_, _) => 100, [0.5, 0.5]))
+    == "seed 0 is on a cell that isn't in the network"
 }

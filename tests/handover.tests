@@ -180,3 +180,30 @@ test "a lone region is handed all of its piece, if only another piece has a rim 
   both = grow_around([], Network.new(6, links, rim: [0, 5]), seeds).at(0).with_pockets_handed_over()
   expect draw(both) == "..a..." and both.fate(1) == :waiting and both.pockets().is_empty()
 }
+
+test "free cells that touch no region aren't a pocket, and stay free" {
+  network = Network.new(4, [Link { a: 0, b: 1 }, Link { a: 2, b: 3 }], rim: [0])
+  atlas = grow_around([], network, [walker(0)])
+  expect atlas.pockets().is_empty() and draw(atlas.with_pockets_handed_over()) == "aa.."
+}
+
+// A ring of water lies around cell 12, where seed 1 starts late.
+fn late_island() -> Atlas {
+  seeds = [walker(0), Seed { ..walker(12), start: 1000 }]
+  grow_around([6, 7, 11, 13, 16, 17], Network.hex_grid(5, 5), seeds)
+}
+
+test "a lake stays free once its island is settled" {
+  filled = late_island().with_pockets_handed_over()
+  expect filled.sizes == [18, 1]
+  expect filled.pockets() == [Pocket { cells: [6, 7, 11, 13, 16, 17], neighbors: [0, 1], area: 6 }]
+  expect filled.enclaves() == [Enclave { seed: 1, host: 0 }]
+}
+
+test "an island that isn't settled yet goes with its lake" {
+  moment = late_island().at(999)
+  filled = moment.with_pockets_handed_over()
+  expect filled.sizes == [25, 0] and filled.fate(1) == :overtaken(0)
+  steps = [(6, 1), (7, 2), (11, 5), (12, 6), (13, 7), (16, 11), (17, 12)]
+  expect handed(moment) == steps.map(((cell, from)) => Arrival { time: 700, seed: 0, cell, from })
+}

@@ -31,3 +31,9 @@ pub fn painted(rows: [Str]) -> Atlas {
     (letter, step) => if cells[step.to] == letter { 1 } else { none },
   )
 }
+
+// Returns how a call's failure prints, or none if it succeeds.
+pub fn refusal<T, E: Shown>(call: fn() -> T fails E) -> Text? {
+  _ = call() catch problem { return "{problem}" }
+  none
+}
