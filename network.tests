@@ -1,4 +1,4 @@
-import ./tests/pictures { refusal }
+import ./tests/helpers/cases { refusal }
 
 type Cell = Int where 0 <= it < 5
 

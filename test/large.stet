@@ -9,6 +9,11 @@ fn confirm(holds: Bool, what: Str) {
   if not holds { panic("wrong: {what}") }
 }
 
+// A script can't import a .tests file, so this repeats the one in tests/helpers/cases.tests.
+fn row(cell_count: Size, rim: [Int] = []) -> Network {
+  Network.new(cell_count, List.filled_by(cell_count - 1, a => Link { a, b: a + 1 }), rim)
+}
+
 // With nothing in their way, two seeds divide a grid by taxicab distance.
 fn two_corners() {
   last = side * side - 1
@@ -27,9 +32,8 @@ fn two_corners() {
 // Every cell of a row has a seed, so that each enclave is inside the one before.
 fn nested_enclaves() {
   count = side * side
-  links = List.filled_by(count - 1, cell => Link { a: cell, b: cell + 1 })
   seeds = List.filled_by(count, cell => Seed { cell, kind: 0 })
-  enclaves = grow(Network.new(count, links, rim: [0]), seeds, (_, _) => 1).enclaves()
+  enclaves = grow(row(count, rim: [0]), seeds, (_, _) => 1).enclaves()
   confirm(enclaves.size == count - 1, "the number of enclaves")
   confirm(enclaves.all(enclave => enclave.host == enclave.seed - 1), "the hosts")
 }
@@ -62,9 +66,8 @@ fn all_held_back() {
   count = side * side
   large = Int.max_value() / (count / 2) - 1
   areas = List.filled_by(count, cell => if cell % 2 == 0 { 1 } else { large })
-  links = List.filled_by(count - 1, cell => Link { a: cell, b: cell + 1 })
   seeds = List.filled_by(count / 2, seed => Seed { cell: 2 * seed, kind: 0, max_area: large })
-  atlas = grow(Network.new(count, links).with_areas(areas), seeds, (_, _) => 1)
+  atlas = grow(row(count).with_areas(areas), seeds, (_, _) => 1)
   (before, after) = (atlas.at(0), atlas.at(1))
   for seed in 0..seeds.size {
     confirm(before.fate(seed) == :has_room and after.fate(seed) == :held_back, "a fate")

@@ -1,8 +1,6 @@
 import territories { Atlas, Network, Pocket, Seed, grow }
-import ./pictures { Kind, draw, row }
-import ./worlds { Plant, World, busy_world, cell_count, grown }
-
-fn walker(cell: Int) -> Seed<Kind> { Seed { cell, kind: :walker } }
+import ./helpers/cases { Kind, draw, row, walker }
+import ./helpers/worlds { Plant, World, busy_world, cell_count, grown }
 
 fn limited(cell: Int, max_area: Int) -> Seed<Kind> { Seed { ..walker(cell), max_area } }
 

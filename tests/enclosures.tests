@@ -1,7 +1,7 @@
 import territories { Atlas, Enclave, Link, Network, Pocket, Seed, grow }
-import ./layouts { Layout, mesh, settled }
-import ./pictures { Kind, painted }
-import ./worlds { World, busy_world, grown, layout_of }
+import ./helpers/cases { painted, row, walker }
+import ./helpers/layouts { Layout, mesh, settled }
+import ./helpers/worlds { World, busy_world, grown, layout_of }
 
 test "a pocket can be inside one region, or between several" {
   atlas = painted([
@@ -17,7 +17,7 @@ test "a pocket can be inside one region, or between several" {
 }
 
 test "a pocket can close and later fill" {
-  seeds = [Seed { cell: 0, kind: Kind.walker }]
+  seeds = [walker(0)]
   atlas = grow(Network.square_grid(3, 3), seeds, (_, step) => if step.to == 4 { 50 } else { 1 })
   for time in [3, 50] {
     expect atlas.at(time).pockets() == [Pocket { cells: [4], neighbors: [0], area: 1 }]
@@ -27,7 +27,7 @@ test "a pocket can close and later fill" {
 }
 
 test "a diagonal link is a way out of a pocket" {
-  seeds = [Seed { cell: 1, kind: Kind.walker }]
+  seeds = [walker(1)]
   for diagonals in [false, true] {
     network = Network.square_grid(3, 3, diagonals)
     atlas = grow(network, seeds, (_, step) => if step.to is 0 | 4 { none } else { 1 })
@@ -51,9 +51,8 @@ test "an enclave's host is the innermost region around it, even across unclaimed
 }
 
 test "with no rim, all free land beside a region is a pocket, and no region is an enclave" {
-  network = Network.new(3, [Link { a: 0, b: 1 }, Link { a: 1, b: 2 }])
-  seeds = [0, 1].map(cell => Seed { cell, kind: Kind.walker, max_cells: 1 })
-  atlas = grow(network, seeds, (_, _) => 1)
+  seeds = [0, 1].map(cell => Seed { ..walker(cell), max_cells: 1 })
+  atlas = grow(row(3, rim: []), seeds, (_, _) => 1)
   expect atlas.pockets() == [Pocket { cells: [2], neighbors: [1], area: 1 }]
     and atlas.enclaves().is_empty()
 }
@@ -61,7 +60,7 @@ test "with no rim, all free land beside a region is a pocket, and no region is a
 // Six cells lie in a ring, and cells 0 and 3 are each a whole region.
 fn ring(rim: [Int]) -> Atlas {
   links = List.filled_by(6, a => Link { a, b: (a + 1) % 6 })
-  seeds = [0, 3].map(cell => Seed { cell, kind: Kind.walker, max_cells: 1 })
+  seeds = [0, 3].map(cell => Seed { ..walker(cell), max_cells: 1 })
   grow(Network.new(6, links, rim), seeds, (_, _) => 100)
 }
 
@@ -72,9 +71,8 @@ test "a region that claims every rim cell encloses the rest of the world" {
 }
 
 test "a region that surrounds every rim cell encloses the rest of the world" {
-  network = Network.new(4, List.filled_by(3, a => Link { a, b: a + 1 }), rim: [0])
-  seeds = [1, 3].map(cell => Seed { cell, kind: Kind.walker, max_cells: 1 })
-  atlas = grow(network, seeds, (_, _) => 100)
+  seeds = [1, 3].map(cell => Seed { ..walker(cell), max_cells: 1 })
+  atlas = grow(row(4, rim: [0]), seeds, (_, _) => 100)
   expect atlas.pockets().map(pocket => pocket.cells) == [[2]]
   expect atlas.enclaves() == [Enclave { seed: 1, host: 0 }]
 }

@@ -1,6 +1,6 @@
 // Follows README.md's advice for a globe.
 import territories { Link, Network, Seed, grow }
-import ./pictures { Kind }
+import ./helpers/cases { Kind, walker }
 
 const width = 36
 const height = 18
@@ -24,8 +24,8 @@ fn globe(rim: [Int]) -> Network {
 test "a country that sails on a globe encloses neither the ocean nor other islands" {
   seeds = [
     Seed { cell: capitals[0], kind: Kind.swimmer, max_cells: 60 },
-    Seed { cell: capitals[1], kind: Kind.walker },
-    Seed { cell: capitals[2], kind: Kind.walker },
+    walker(capitals[1]),
+    walker(capitals[2]),
   ]
 
   ocean = List.filled_by(width * height, cell => Int(cell)).filter(cell => is_ocean(cell))

@@ -1,7 +1,5 @@
 import territories { Arrival, Link, Network, Seed, grow }
-import ./pictures { Kind, draw, one_tick, refusal, row }
-
-fn walker(cell: Int) -> Seed<Kind> { Seed { cell, kind: :walker } }
+import ./helpers/cases { Kind, draw, one_tick, refusal, row, walker }
 
 test "two fronts meet in the middle" {
   atlas = grow(row(4), [walker(0), walker(3)], one_tick)

@@ -1,7 +1,5 @@
 import territories { Arrival, Atlas, Enclave, Fate, Link, Network, Pocket, Seed, grow }
-import ./pictures { Kind, draw }
-
-fn walker(cell: Int) -> Seed<Kind> { Seed { cell, kind: :walker } }
+import ./helpers/cases { Kind, draw, row, walker }
 
 fn grid() -> Network { Network.square_grid(3, 3) }
 
@@ -10,15 +8,6 @@ fn grid_with_rim(rim: [Int]) -> Network {
   across = [0, 1, 3, 4, 6, 7].map(a => Link { a, b: a + 1 })
   down = List.filled_by(6, a => Link { a, b: a + 3 })
   Network.new(9, across + down, rim)
-}
-
-fn row_links(cell_count: Size) -> List<Link> {
-  List.filled_by(cell_count - 1, cell => Link { a: cell, b: cell + 1 })
-}
-
-// A row of cells with these areas, and one of them as its rim.
-fn strip(areas: [Int], rim: Int) -> Network {
-  Network.new(areas.size, row_links(areas.size), rim: [rim]).with_areas(areas)
 }
 
 fn grow_around(water: [Int], network: Network, seeds: [Seed<Kind>]) -> Atlas {
@@ -53,7 +42,8 @@ test "water on the rim stays free" {
 }
 
 test "a lake is taken from its shore inwards, and adds to the region's area" {
-  atlas = grow_around([0, 1, 2], strip([7, 0, 5, 1, 1], rim: 4), [walker(4)])
+  network = row(5, rim: [4]).with_areas([7, 0, 5, 1, 1])
+  atlas = grow_around([0, 1, 2], network, [walker(4)])
   expect handed(atlas)
     == [2, 1, 0].map(cell => Arrival { time: 100, seed: 0, cell, from: cell + 1 })
   expect atlas.areas == [2] and atlas.with_pockets_handed_over().areas == [14]
@@ -61,7 +51,7 @@ test "a lake is taken from its shore inwards, and adds to the region's area" {
 
 test "pockets go in the order that they're reported, at the tick of anyone's latest claim" {
   seeds = [walker(4), Seed { ..walker(2), pace: 3 }]
-  atlas = grow_around([0, 6], strip([1; 7], rim: 3), seeds)
+  atlas = grow_around([0, 6], row(7, rim: [3]), seeds)
   expect handed(atlas) == [
     Arrival { time: 300, seed: 1, cell: 0, from: 1 },
     Arrival { time: 300, seed: 0, cell: 6, from: 5 },
@@ -94,25 +84,28 @@ test "a cell comes from its lowest neighbor in the region, which may be in the p
 test "a pocket only goes to a region that has room for all of it" {
   (limit, picture, fate) = each((3, "..aa", Fate.has_room), (4, "aaaa", Fate.full))
   seed = each(Seed { ..walker(3), max_cells: limit }, Seed { ..walker(3), max_area: limit })
-  filled = grow_around([0, 1], strip([1; 4], rim: 3), [seed]).with_pockets_handed_over()
+  filled = grow_around([0, 1], row(4, rim: [3]), [seed]).with_pockets_handed_over()
   expect draw(filled) == picture and filled.fate(0) == fate
 }
 
 test "earlier pockets use up the room, and one that's too large doesn't stop the next" {
   (max_area, picture) = each((3, ".a."), (4, ".aa"), (6, "aa."), (8, "aa."), (9, "aaa"))
-  atlas = grow_around([0, 2], strip([5, 1, 3], rim: 1), [Seed { ..walker(1), max_area }])
+  network = row(3, rim: [1]).with_areas([5, 1, 3])
+  atlas = grow_around([0, 2], network, [Seed { ..walker(1), max_area }])
   expect draw(atlas.with_pockets_handed_over()) == picture
 }
 
 test "a region takes no pocket that would have it claim a cell of area 0 once it's full" {
   (areas, picture) = each(([0, 0, 5], "..a"), ([0, 4, 1], "..a"), ([4, 0, 1], "aaa"))
-  atlas = grow_around([0, 1], strip(areas, rim: 2), [Seed { ..walker(2), max_area: 5 }])
+  network = row(3, rim: [2]).with_areas(areas)
+  atlas = grow_around([0, 1], network, [Seed { ..walker(2), max_area: 5 }])
   expect draw(atlas.with_pockets_handed_over()) == picture
 }
 
 test "a lake that fits exactly makes its region full, unless its last cell has area 0" {
   (areas, picture, fate) = each(([1, 0, 5], "aaa", Fate.full), ([1, 5, 0], "a..", Fate.has_room))
-  atlas = grow_around([1, 2], strip(areas, rim: 0), [Seed { ..walker(0), max_area: 6 }])
+  network = row(3, rim: [0]).with_areas(areas)
+  atlas = grow_around([1, 2], network, [Seed { ..walker(0), max_area: 6 }])
   filled = atlas.with_pockets_handed_over()
   expect draw(filled) == picture and filled.fate(0) == fate
 }
@@ -120,7 +113,8 @@ test "a lake that fits exactly makes its region full, unless its last cell has a
 test "a pocket can be handed over at the last tick, and have nearly all the area that there is" {
   most = Int.max_value()
   seed = Seed { ..walker(1), start: most, max_area: most }
-  filled = grow_around([0], strip([most - 1, 1], rim: 1), [seed]).with_pockets_handed_over()
+  network = row(2, rim: [1]).with_areas([most - 1, 1])
+  filled = grow_around([0], network, [seed]).with_pockets_handed_over()
   expect filled.arrival_times() == [most, most] and filled.areas == [most]
 }
 
@@ -132,14 +126,16 @@ test "a seed that's waiting in a pocket is overtaken" {
 test "a seed isn't held back by a cell that was handed over before its start" {
   (start, fate) = each((99, Fate.held_back), (100, Fate.held_back), (101, Fate.overtaken(0)))
   seeds = [walker(2), Seed { ..walker(0), start, max_area: 4 }]
-  atlas = grow_around([0], strip([5, 1, 1], rim: 2), seeds)
+  network = row(3, rim: [2]).with_areas([5, 1, 1])
+  atlas = grow_around([0], network, seeds)
   filled = atlas.with_pockets_handed_over()
   expect atlas.fate(1) == :held_back and filled.arrival(0)?.time == 100
   expect filled.fate(1) == fate and filled.at(100).fate(1) == fate
 }
 
 test "a region is still held back by a cell that stays free" {
-  atlas = grow_around([2], strip([9, 1, 2], rim: 1), [Seed { ..walker(1), max_area: 5 }])
+  network = row(3, rim: [1]).with_areas([9, 1, 2])
+  atlas = grow_around([2], network, [Seed { ..walker(1), max_area: 5 }])
   filled = atlas.with_pockets_handed_over()
   expect draw(filled) == ".aa" and filled.fate(0) == :held_back
   expect filled.at(99).fate(0) == :has_room
@@ -147,7 +143,7 @@ test "a region is still held back by a cell that stays free" {
 
 test "with no rim, the first seed isn't handed the open country" {
   seeds = [walker(0), Seed { ..walker(999), start: 5 }]
-  moment = grow_around([], Network.new(1000, row_links(1000)), seeds).at(0)
+  moment = grow_around([], row(1000), seeds).at(0)
   filled = moment.with_pockets_handed_over()
   expect filled.sizes == [1, 0] and filled.owner(0) == 0 and filled.fate(1) == :waiting
   expect filled.pockets()

@@ -2,8 +2,8 @@
 import random
 import territories { Arrival, Atlas, Fate, Seed, grow }
 import ./enclosures { expect_modeled_enclosures, modeled_pockets, reachable }
-import ./layouts { Layout, mesh, network_of }
-import ./worlds { World, busy_world, grown, layout_of, seeds_of, uneven_world }
+import ./helpers/layouts { Layout, mesh, network_of }
+import ./helpers/worlds { World, busy_world, grown, layout_of, seeds_of, uneven_world }
 
 fn area_held(layout: Layout, history: [Arrival], seed: Size) -> Int {
   history

@@ -1,5 +1,5 @@
 import territories { Arrival }
-import ./worlds {
+import ./helpers/worlds {
   World, busy_world, cell_count, grown, modeled, modeled_area, modeled_fates, uneven_world,
 }
 

@@ -1,12 +1,12 @@
 import territories { Seed, grow }
-import ./pictures { Kind, draw, one_tick, row }
-import ./worlds { busy_world, cell_count, grown }
+import ./helpers/cases { draw, one_tick, row, walker }
+import ./helpers/worlds { busy_world, cell_count, grown }
 
 test "the map can be shown at any moment" {
-  seeds: List<Seed<Kind>> = [
-    Seed { cell: 0, kind: :walker, max_cells: 4 },
-    Seed { cell: 6, kind: :walker, start: 2 },
-    Seed { cell: 2, kind: :walker, start: 9 },
+  seeds = [
+    Seed { ..walker(0), max_cells: 4 },
+    Seed { ..walker(6), start: 2 },
+    Seed { ..walker(2), start: 9 },
   ]
 
   atlas = grow(row(7), seeds, one_tick)

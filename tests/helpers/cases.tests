@@ -1,9 +1,15 @@
-// Helpers that let a test draw its maps.
-import territories { Atlas, Cost, Crossing, Network, Seed, grow }
+// Helpers for cases that are written by hand: small networks, plain seeds and pictures of maps.
+import territories { Atlas, Cost, Crossing, Link, Network, Seed, grow }
 
 pub type Kind = walker | swimmer
 
-pub fn row(cell_count: Size) -> Network { Network.square_grid(cell_count, 1) }
+pub fn walker(cell: Int) -> Seed<Kind> { Seed { cell, kind: :walker } }
+
+// Links each cell to the next.
+pub fn row(cell_count: Size, rim: [Int] = []) -> Network {
+  links = List.filled_by(max(cell_count - 1, 0), a => Link { a, b: a + 1 })
+  Network.new(cell_count, links, rim)
+}
 
 pub fn one_tick(_kind: Kind, _crossing: Crossing) -> Cost? { 1 }
 

@@ -1,4 +1,4 @@
-// Networks of many sizes and shapes, for the models of borders and enclosures.
+// The plain description of a network that every slow model reads, and meshes of many shapes.
 import random
 import territories { Atlas, Link, Network, Seed, grow }
 
