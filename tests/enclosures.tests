@@ -1,7 +1,5 @@
 import territories { Atlas, Enclave, Link, Network, Pocket, Seed, grow }
 import ./helpers/cases { painted, row, walker }
-import ./helpers/layouts { Layout, mesh, settled }
-import ./helpers/worlds { World, busy_world, grown, layout_of }
 
 test "a pocket can be inside one region, or between several" {
   atlas = painted([
@@ -80,93 +78,4 @@ test "a region that surrounds every rim cell encloses the rest of the world" {
 test "a region that claims only some of a wide rim encloses nothing" {
   atlas = ring(rim: [0, 1, 2, 4, 5])
   expect atlas.pockets().is_empty() and atlas.enclaves().is_empty()
-}
-
-// Returns the cells that can be reached from `first` without leaving the open ones.
-pub fn reachable(layout: Layout, first: Size, is_open: fn(Size) -> Bool) -> Set<Size> {
-  var reached = Set.of([first])
-  loop {
-    size = reached.size
-    for link in layout.links {
-      if reached.has(link.a) and is_open(link.b) { reached.add(link.b) }
-      if reached.has(link.b) and is_open(link.a) { reached.add(link.a) }
-    }
-
-    if reached.size == size { return reached }
-  }
-}
-
-pub fn modeled_pockets(layout: Layout, atlas: Atlas) -> List<Pocket> {
-  var pockets = List<Pocket>()
-  for first in 0..layout.cell_count {
-    if atlas.owner(first) is not none { continue }
-    cells = reachable(layout, first, cell => atlas.owner(cell) is none)
-    var neighbors = List<Size>()
-    for link in layout.links {
-      if cells.has(link.a) and atlas.owner(link.b) is some(seed) { neighbors.push_unique(seed) }
-      if cells.has(link.b) and atlas.owner(link.a) is some(seed) { neighbors.push_unique(seed) }
-    }
-
-    if neighbors.size > 0 and layout.rim.all(cell => not cells.has(cell)) {
-      pockets.push_unique(Pocket {
-        cells: cells.keys().sorted(),
-        neighbors: neighbors.sorted(),
-        area: cells.keys().sum(cell => if layout.areas is some(areas) { areas[cell] } else { 1 }),
-      })
-    }
-  }
-
-  pockets
-}
-
-fn surrounds(layout: Layout, atlas: Atlas, host: Size, seed: Size) -> Bool {
-  home = atlas.history.first_where(past => past.seed == seed)?.cell else return false
-  if host == seed { return false }
-  with_host = reachable(layout, home, _ => true)
-  without_host = reachable(layout, home, cell => atlas.owner(cell) != host)
-  layout.rim.any(cell => with_host.has(cell)) and layout.rim.all(cell => not without_host.has(cell))
-}
-
-fn modeled_enclaves(layout: Layout, atlas: Atlas) -> List<Enclave> {
-  seeds = List.filled_by(atlas.sizes.size, seed => seed)
-  seeds.filter_map(seed => {
-    hosts = seeds.filter(host => surrounds(layout, atlas, host, seed))
-    host = try hosts.first_where(inner => {
-      hosts.all(outer => outer == inner or surrounds(layout, atlas, outer, inner))
-    })
-
-    Enclave { seed, host }
-  })
-}
-
-pub fn expect_modeled_enclosures(layout: Layout, atlas: Atlas) {
-  expect atlas.pockets() == modeled_pockets(layout, atlas)
-  expect atlas.enclaves() == modeled_enclaves(layout, atlas)
-}
-
-fn expect_modeled_moments(world: World) {
-  for time in [0, 2, 4, Int.max_value()] {
-    expect_modeled_enclosures(layout_of(world), grown(world).at(time))
-  }
-}
-
-test "enclosures agree with the model" (world: World) { expect_modeled_moments(world) }
-
-test "enclosures agree with the model in busy worlds" {
-  for number in 0..1000 { expect_modeled_moments(busy_world(number)) }
-}
-
-test "enclosures agree with the model on meshes" {
-  var pocket_count = 0, enclave_count = 0
-  for number in 0..100 {
-    layout = mesh(number)
-    atlas = settled(layout, number)
-    expect_modeled_enclosures(layout, atlas.at(500))
-    expect_modeled_enclosures(layout, atlas)
-    pocket_count += atlas.pockets().size
-    enclave_count += atlas.enclaves().size
-  }
-
-  // The meshes have to give the models something to find.
-  expect pocket_count > 100 and enclave_count > 50
 }

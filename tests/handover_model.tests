@@ -1,8 +1,8 @@
 // Compares handing over pockets with a slow model, that's written from the rules' words.
 import random
 import territories { Arrival, Atlas, Fate, Seed, grow }
-import ./enclosures { expect_modeled_enclosures, modeled_pockets, reachable }
-import ./helpers/layouts { Layout, mesh, network_of }
+import ./enclosures_model { expect_modeled_enclosures, modeled_pockets }
+import ./helpers/layouts { Layout, mesh, network_of, reachable }
 import ./helpers/worlds { World, busy_world, grown, layout_of, seeds_of, uneven_world }
 
 fn area_held(layout: Layout, history: [Arrival], seed: Size) -> Int {
@@ -41,7 +41,7 @@ fn with_pocket(
   history
 }
 
-fn modeled_history(layout: Layout, seeds: [Seed<Int>], atlas: Atlas) -> List<Arrival> {
+fn modeled_handover(layout: Layout, seeds: [Seed<Int>], atlas: Atlas) -> List<Arrival> {
   if layout.rim.is_empty() { return atlas.history }
   var history = atlas.history
   for pocket in modeled_pockets(layout, atlas).filter(pocket => pocket.neighbors.size == 1) {
@@ -70,7 +70,7 @@ fn fates(atlas: Atlas) -> List<Fate> { List.filled_by(atlas.sizes.size, seed => 
 
 fn expect_modeled_handover(layout: Layout, seeds: [Seed<Int>], atlas: Atlas) {
   filled = atlas.with_pockets_handed_over()
-  history = modeled_history(layout, seeds, atlas)
+  history = modeled_handover(layout, seeds, atlas)
   expect filled.history == history
   expect_modeled_enclosures(layout, filled)
   for seed, fate in fates(atlas) {
@@ -102,23 +102,23 @@ fn expect_no_harm(layout: Layout, seeds: [Seed<Int>], atlas: Atlas, filled: Atla
   expect again.history == filled.history and fates(again) == fates(filled)
 }
 
-fn expect_modeled_moments(world: World) {
+fn expect_handover_over_time(world: World) {
   for time in [0, 2, 4, Int.max_value()] {
     expect_modeled_handover(layout_of(world), seeds_of(world), grown(world).at(time))
   }
 
   // A world with no rim hands over nothing, so it's tried with one too.
   if world.rim.is_empty() and world.plants.first() is some(plant) {
-    expect_modeled_moments(World { ..world, rim: [plant.cell] })
+    expect_handover_over_time(World { ..world, rim: [plant.cell] })
   }
 }
 
-test "handing over agrees with the model" (world: World) { expect_modeled_moments(world) }
+test "handing over agrees with the model" (world: World) { expect_handover_over_time(world) }
 
 test "handing over agrees with the model in busy and uneven worlds" {
   is_uneven = each(false, true)
   for number in 0..1000 {
-    expect_modeled_moments(if is_uneven { uneven_world(number) } else { busy_world(number) })
+    expect_handover_over_time(if is_uneven { uneven_world(number) } else { busy_world(number) })
   }
 }
 

@@ -1,6 +1,6 @@
-// Small generated worlds, and a slow model of growth that's written from the spec's words.
+// Small generated worlds, on which the package is compared with the slow models.
 import random
-import territories { Arrival, Atlas, Fate, Link, Seed, grow }
+import territories { Atlas, Link, Seed, grow }
 import ./layouts { Layout, network_of }
 
 // With so few cells and such small numbers, ties and shared cells are common.
@@ -65,84 +65,6 @@ pub fn grown(world: World, epoch: Int = 0) -> Atlas {
     },
     noise: world.noise.map(quarters => F64(quarters) / 4.0),
   )
-}
-
-fn area_of(world: World, cell: Size) -> Int {
-  if world.areas is some(areas) { areas[cell] } else { 1 }
-}
-
-pub fn modeled_area(world: World, history: [Arrival], seed: Size) -> Int {
-  history.filter(past => past.seed == seed).sum(past => area_of(world, past.cell))
-}
-
-// For each cell that's claimed, this lists every possible move afresh and takes the first.
-pub fn modeled(world: World) -> List<Arrival> {
-  var history = List<Arrival>()
-  loop {
-    eligible = moves(world, history).filter(move => {
-      not is_full(world, history, move.seed)
-        and fits(world, history, move)
-        and history.all(past => past.cell != move.cell)
-    })
-
-    first = eligible.min_by(move => (move.time, move.seed, move.cell, move.from else 0))
-    history.push(first else return history)
-  }
-}
-
-// Returns each seed's fate at a moment. This gives every front a turn, even a hopeless one.
-pub fn modeled_fates(world: World, time: Int) -> List<Fate> {
-  var history = List<Arrival>(), done = Set<Arrival>(), held_back = Set<Size>()
-  loop {
-    due = moves(world, history).filter(move => move.time <= time and not done.has(move))
-    next = due.min_by(move => (move.time, move.seed, move.cell, move.from else 0)) else break
-    done.add(next)
-    if is_full(world, history, next.seed) or history.any(past => past.cell == next.cell) {
-      continue
-    }
-
-    if fits(world, history, next) { history.push(next) } else { held_back.add(next.seed) }
-  }
-
-  List.filled_by(world.plants.size, seed => {
-    if is_full(world, history, seed) { return Fate.full }
-    if held_back.has(seed) { return Fate.held_back }
-    home =
-      history.first_where(past => past.cell == world.plants[seed].cell) else return Fate.waiting
-    if home.seed == seed { Fate.has_room } else { Fate.overtaken(home.seed) }
-  })
-}
-
-fn is_full(world: World, history: [Arrival], seed: Size) -> Bool {
-  world.plants[seed].max_cells == history.count(past => past.seed == seed)
-    or world.plants[seed].max_area == modeled_area(world, history, seed)
-}
-
-fn fits(world: World, history: [Arrival], move: Arrival) -> Bool {
-  limit = world.plants[move.seed].max_area else return true
-  modeled_area(world, history, move.seed) + area_of(world, move.cell) <= limit
-}
-
-fn moves(world: World, history: [Arrival]) -> List<Arrival> {
-  var found = List<Arrival>()
-  for seed, plant in world.plants {
-    found.push(Arrival { time: plant.start, seed, cell: plant.cell, from: none })
-  }
-
-  for past in history {
-    plant = world.plants[past.seed]
-    for road in world.roads {
-      for (from, to, costs) in [(road.a, road.b, road.forward), (road.b, road.a, road.back)] {
-        if from == past.cell and costs[Int(plant.kind)] is some(cost) {
-          quarter_ticks = cost * (plant.slowness + 1) * (4 + plant.roughness * world.noise[to])
-          time = past.time + (quarter_ticks + 2) / 4
-          found.push(Arrival { time, seed: past.seed, cell: to, from })
-        }
-      }
-    }
-  }
-
-  found
 }
 
 // Generated worlds often have few open roads. In these, a few seeds have plenty to fight over.
