@@ -1,6 +1,7 @@
 // Compares pockets and enclaves with slow models, that are written from the rules' words.
 import territories { Atlas, Enclave, Pocket }
-import ./helpers/layouts { Layout, mesh, reachable, settled }
+import ./helpers/layouts { Layout, mesh, settled }
+import ./helpers/rules { area_of, reachable }
 import ./helpers/worlds { World, busy_world, grown, layout_of }
 
 pub fn modeled_pockets(layout: Layout, atlas: Atlas) -> List<Pocket> {
@@ -18,7 +19,7 @@ pub fn modeled_pockets(layout: Layout, atlas: Atlas) -> List<Pocket> {
       pockets.push_unique(Pocket {
         cells: cells.keys().sorted(),
         neighbors: neighbors.sorted(),
-        area: cells.keys().sum(cell => if layout.areas is some(areas) { areas[cell] } else { 1 }),
+        area: cells.keys().sum(cell => area_of(layout, cell)),
       })
     }
   }

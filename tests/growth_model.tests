@@ -1,22 +1,17 @@
 // Compares growth and the seeds' fates with a slow model, that's written from the spec's words.
-import territories { Arrival, Fate }
-import ./helpers/worlds { World, busy_world, cell_count, grown, uneven_world }
-
-fn area_of(world: World, cell: Size) -> Int {
-  if world.areas is some(areas) { areas[cell] } else { 1 }
-}
-
-fn modeled_area(world: World, history: [Arrival], seed: Size) -> Int {
-  history.filter(past => past.seed == seed).sum(past => area_of(world, past.cell))
-}
+import territories { Arrival, Fate, Seed }
+import ./helpers/layouts { Layout }
+import ./helpers/rules { area_held, area_of, is_full }
+import ./helpers/worlds { World, busy_world, cell_count, grown, layout_of, seeds_of, uneven_world }
 
 // For each cell that's claimed, this lists every possible move afresh and takes the first.
 fn modeled_growth(world: World) -> List<Arrival> {
+  (layout, seeds) = (layout_of(world), seeds_of(world))
   var history = List<Arrival>()
   loop {
     eligible = moves(world, history).filter(move => {
-      not is_full(world, history, move.seed)
-        and fits(world, history, move)
+      not is_full(layout, seeds, history, move.seed)
+        and fits(layout, seeds, history, move)
         and history.all(past => past.cell != move.cell)
     })
 
@@ -27,20 +22,21 @@ fn modeled_growth(world: World) -> List<Arrival> {
 
 // Returns each seed's fate at a moment. This gives every front a turn, even a hopeless one.
 fn modeled_fates(world: World, time: Int) -> List<Fate> {
+  (layout, seeds) = (layout_of(world), seeds_of(world))
   var history = List<Arrival>(), done = Set<Arrival>(), held_back = Set<Size>()
   loop {
     due = moves(world, history).filter(move => move.time <= time and not done.has(move))
     next = due.min_by(move => (move.time, move.seed, move.cell, move.from else 0)) else break
     done.add(next)
-    if is_full(world, history, next.seed) or history.any(past => past.cell == next.cell) {
+    if is_full(layout, seeds, history, next.seed) or history.any(past => past.cell == next.cell) {
       continue
     }
 
-    if fits(world, history, next) { history.push(next) } else { held_back.add(next.seed) }
+    if fits(layout, seeds, history, next) { history.push(next) } else { held_back.add(next.seed) }
   }
 
   List.filled_by(world.plants.size, seed => {
-    if is_full(world, history, seed) { return Fate.full }
+    if is_full(layout, seeds, history, seed) { return Fate.full }
     if held_back.has(seed) { return Fate.held_back }
     home =
       history.first_where(past => past.cell == world.plants[seed].cell) else return Fate.waiting
@@ -48,14 +44,9 @@ fn modeled_fates(world: World, time: Int) -> List<Fate> {
   })
 }
 
-fn is_full(world: World, history: [Arrival], seed: Size) -> Bool {
-  world.plants[seed].max_cells == history.count(past => past.seed == seed)
-    or world.plants[seed].max_area == modeled_area(world, history, seed)
-}
-
-fn fits(world: World, history: [Arrival], move: Arrival) -> Bool {
-  limit = world.plants[move.seed].max_area else return true
-  modeled_area(world, history, move.seed) + area_of(world, move.cell) <= limit
+fn fits(layout: Layout, seeds: [Seed<Int>], history: [Arrival], move: Arrival) -> Bool {
+  limit = seeds[move.seed].max_area else return true
+  area_held(layout, history, move.seed) + area_of(layout, move.cell) <= limit
 }
 
 fn moves(world: World, history: [Arrival]) -> List<Arrival> {
@@ -91,7 +82,7 @@ fn expect_modeled_growth(world: World) {
   for seed, plant in world.plants {
     cells = history.filter(past => past.seed == seed).map(past => past.cell)
     expect atlas.regions()[seed] == cells and atlas.sizes[seed] == cells.size
-    expect atlas.areas[seed] == modeled_area(world, history, seed)
+    expect atlas.areas[seed] == area_held(layout_of(world), history, seed)
     match atlas.fate(seed) {
       :full => expect plant.max_cells == cells.size or plant.max_area == atlas.areas[seed]
       :held_back => expect plant.max_area is some(limit) and atlas.areas[seed] < limit
@@ -118,7 +109,8 @@ fn expect_modeled_fates(world: World) {
     moment = atlas.at(time)
     so_far = history.filter(past => past.time <= time)
     for seed, fate in modeled_fates(world, time) {
-      expect moment.fate(seed) == fate and moment.areas[seed] == modeled_area(world, so_far, seed)
+      expect moment.fate(seed) == fate
+        and moment.areas[seed] == area_held(layout_of(world), so_far, seed)
     }
   }
 }

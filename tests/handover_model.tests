@@ -2,19 +2,9 @@
 import random
 import territories { Arrival, Atlas, Fate, Seed, grow }
 import ./enclosures_model { expect_modeled_enclosures, modeled_pockets }
-import ./helpers/layouts { Layout, mesh, network_of, reachable }
+import ./helpers/layouts { Layout, mesh, network_of }
+import ./helpers/rules { area_held, is_full, reachable }
 import ./helpers/worlds { World, busy_world, grown, layout_of, seeds_of, uneven_world }
-
-fn area_held(layout: Layout, history: [Arrival], seed: Size) -> Int {
-  history
-    .filter(past => past.seed == seed)
-    .sum(past => if layout.areas is some(areas) { areas[past.cell] } else { 1 })
-}
-
-fn is_full(layout: Layout, seeds: [Seed<Int>], history: [Arrival], seed: Size) -> Bool {
-  seeds[seed].max_cells == history.count(past => past.seed == seed)
-    or seeds[seed].max_area == area_held(layout, history, seed)
-}
 
 // Adds a pocket's cells to a history one by one, or returns none if that breaks a limit.
 fn with_pocket(

@@ -10,20 +10,6 @@ pub fn network_of(layout: Layout) -> Network {
   if layout.areas is some(areas) { network.with_areas(areas) } else { network }
 }
 
-// Returns the cells that can be reached from `first` without leaving the open ones.
-pub fn reachable(layout: Layout, first: Size, is_open: fn(Size) -> Bool) -> Set<Size> {
-  var reached = Set.of([first])
-  loop {
-    size = reached.size
-    for link in layout.links {
-      if reached.has(link.a) and is_open(link.b) { reached.add(link.b) }
-      if reached.has(link.b) and is_open(link.a) { reached.add(link.a) }
-    }
-
-    if reached.size == size { return reached }
-  }
-}
-
 // Returns a mesh of up to 144 cells. It's a grid with some diagonals, some missing links and a few
 // long ones, whose lengths all differ. Half of the meshes have areas.
 pub fn mesh(number: Int) -> Layout {
