@@ -1,9 +1,12 @@
 // What regions surround.
 part of atlas
 
-// Unclaimed cells that are linked to each other, and the seeds whose regions touch them. Both lists
-// are in ascending order. `area` is the sum of the cells' areas.
+// A stretch of unclaimed cells that's cut off from the rim, and the seeds whose regions touch it.
+// Both lists are in ascending order. `area` is the sum of the cells' areas.
 pub data Pocket { cells: List<Size>, neighbors: List<Size>, area: Area }
+
+// A stretch has the same fields, but needn't be a pocket: it may reach the rim, or touch no region.
+type Stretch = Pocket
 
 // Other packages can't print a record that holds a list, unless it has a line like this.
 Pocket is Shown {
@@ -21,7 +24,7 @@ pub fn Atlas.pockets(self) -> List<Pocket> {
   // None is missed: each unclaimed cell is in a stretch, which is reported if it's enclosed.
   claim every cell in 0..@network.cell_count {
     if not @is_claimed(cell) {
-      any stretch: Pocket {
+      any stretch: Stretch {
         @is_stretch(stretch)
           and stretch.cells.has(cell)
           and (result.has(stretch) or not @is_enclosed(stretch))
@@ -39,13 +42,13 @@ pub fn Atlas.pockets(self) -> List<Pocket> {
     every cell in stretch.cells { cell < @network.cell_count }
   }
 
-  stretches.filter(stretch => not stretch.neighbors.is_empty() and not @has_rim(stretch.cells))
+  stretches.filter(stretch => not stretch.neighbors.is_empty() and not @reaches_rim(stretch.cells))
 }
 
-fn Atlas.has_rim(self, cells: [Size]) -> Bool { cells.any(cell => @network.is_rim(cell)) }
+fn Atlas.reaches_rim(self, cells: [Size]) -> Bool { cells.any(cell => @network.is_rim(cell)) }
 
 // Divides all the unclaimed cells into connected stretches, whether or not they're enclosed.
-fn Atlas.unclaimed_stretches(self) -> List<Pocket> {
+fn Atlas.unclaimed_stretches(self) -> List<Stretch> {
   claim every stretch in result { @is_stretch(stretch) }
   claim every cell in 0..@network.cell_count {
     @is_claimed(cell) or any stretch in result { stretch.cells.has(cell) }
@@ -54,7 +57,7 @@ fn Atlas.unclaimed_stretches(self) -> List<Pocket> {
   claim are_apart_and_in_order(result)
   claim terminates
 
-  var stretches = List<Pocket>(), is_seen = List.filled(@network.cell_count, false)
+  var stretches = List<Stretch>(), is_seen = List.filled(@network.cell_count, false)
   for first in 0..@network.cell_count {
     // The marked cells are those of the stretches found so far, which are whole, apart and in
     // order.
@@ -76,7 +79,7 @@ fn Atlas.unclaimed_stretches(self) -> List<Pocket> {
   stretches
 }
 
-fn Atlas.flood(self, first: Size, edit is_seen: [Bool]) -> Pocket {
+fn Atlas.flood(self, first: Size, edit is_seen: [Bool]) -> Stretch {
   proved require @marks_whole_stretches(is_seen)
   proved require @is_unclaimed(first) and not is_seen[first]
   claim @is_stretch(result) and result.cells.has(first)
@@ -95,7 +98,7 @@ fn Atlas.flood(self, first: Size, edit is_seen: [Bool]) -> Pocket {
     decreases is_seen.count(is_marked => not is_marked) + to_visit.size
     invariant @has_marked(cells + to_visit, old is_seen, is_seen)
     invariant if cells.is_empty() { to_visit == [first] } else { cells[0] == first }
-    invariant @is_route(cells)
+    invariant @is_walk(cells)
     invariant cells.is_empty() or every next in to_visit {
       any done in cells { @network.is_linked(done, next) }
     }
@@ -142,7 +145,7 @@ fn Atlas.flood(self, first: Size, edit is_seen: [Bool]) -> Pocket {
     @network.links_go_both_ways(cell, @network.crossing(cell, exit).to)
   }
 
-  spec route = cells
+  spec walk = cells
   cells.sort_by_int(cell => cell)
   proof @network.areas_never_overflow(cells)
   var area = 0
@@ -154,18 +157,18 @@ fn Atlas.flood(self, first: Size, edit is_seen: [Bool]) -> Pocket {
     area += @network.area(cell)
   }
 
-  stretch = Pocket { cells, neighbors: neighbors.keys().sorted(), area }
+  stretch = Stretch { cells, neighbors: neighbors.keys().sorted(), area }
 
   // These carry what's known of the search over to its sorted result.
   prove stretch.area == stretch.cells.sum(cell => @network.area_or_zero(cell))
-  prove every cell in route { stretch.cells.has(cell) }
-  prove every cell in stretch.cells { route.has(cell) }
+  prove every cell in walk { stretch.cells.has(cell) }
+  prove every cell in stretch.cells { walk.has(cell) }
   prove every seed in neighbors { stretch.neighbors.has(seed) }
   prove every cell in 0..is_seen.size {
     if @is_noted(cell, is_seen, neighbors) and not (old is_seen)[cell] { @is_listed(cell, stretch) }
   }
 
-  prove every cell in route {
+  prove every cell in walk {
     every exit in 0..@network.exit_count(cell) {
       @is_listed(@network.crossing(cell, exit).to, stretch)
     }
@@ -209,13 +212,13 @@ fn Atlas.contacts(self) -> graph.Graph {
   var touching = List.filled(outside + 1, List<Int>())
   for border in @borders() { join(edit touching, border.a, border.b) }
   for seed, cells in @regions() {
-    if @has_rim(cells) { join(edit touching, seed, outside) }
+    if @reaches_rim(cells) { join(edit touching, seed, outside) }
   }
 
   for index, stretch in stretches {
     node = @sizes.size + index
     for seed in stretch.neighbors { join(edit touching, node, seed) }
-    if @has_rim(stretch.cells) { join(edit touching, node, outside) }
+    if @reaches_rim(stretch.cells) { join(edit touching, node, outside) }
   }
 
   graph.Graph.of_lists(touching)

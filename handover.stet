@@ -172,7 +172,7 @@ fn Atlas.route_through(
 ) -> List<Arrival> {
   proved require @is_stretch(pocket) and pocket.neighbors == [seed]
   proved require sources.size == @network.cell_count
-  claim @is_way_through(result, pocket) and every arrival in result { arrival.time == time }
+  claim @is_route_through(result, pocket) and every arrival in result { arrival.time == time }
   claim never panics
   claim terminates
 

@@ -187,7 +187,7 @@ pub spec fn Network.area_or_zero(self, cell: Int) -> Int {
 
 // No set of cells has more area than an Int can hold.
 pub proof fn Network.areas_never_overflow(self, cells: [Size]) {
-  require are_distinct(cells)
+  require cells.all_distinct(cell => cell)
   claim cells.sum(cell => @area_or_zero(cell)) <= Int.max_value()
 
   spec areas = range_list(0, @cell_count).map(cell => @area_or_zero(cell))
@@ -201,7 +201,7 @@ pub proof fn Network.areas_never_overflow(self, cells: [Size]) {
 }
 
 proof fn part_is_within_whole(areas: [Int], cells: [Size]) {
-  require are_distinct(cells), every area in areas { area >= 0 }
+  require cells.all_distinct(cell => cell), every area in areas { area >= 0 }
   claim cells.sum(cell => areas.get(cell) else 0) <= areas.sum()
   decreases cells.size
 
@@ -209,12 +209,6 @@ proof fn part_is_within_whole(areas: [Int], cells: [Size]) {
     spec others = cells[..cells.size - 1]
     spec rest = if last < areas.size { areas.with_item_at(last, 0) } else { areas }
     part_is_within_whole(rest, others)
-  }
-}
-
-pub spec fn are_distinct(cells: [Size]) -> Bool {
-  every j, later in cells {
-    every i in 0..j { cells[i] != later }
   }
 }
 

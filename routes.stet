@@ -1,4 +1,5 @@
-// The definitions that the claims about handing over pockets are written in.
+// The definitions that the claims about handing over are written in, and the lemmas that their
+// proofs use. A route is the list of arrivals by which a region takes a pocket's cells.
 part of atlas
 
 spec fn is_from_a_pocket(arrival: Arrival, pockets: [Pocket]) -> Bool {
@@ -23,22 +24,10 @@ spec fn Atlas.has_dealt_with(self, pocket: Pocket, filled: Atlas) -> Bool {
   pocket.neighbors.size != 1 or @has_given(pocket, filled) or @has_withheld(pocket, filled)
 }
 
-// Regions only get larger, so handing over other pockets makes no room for this one.
-proof fn Atlas.stays_dealt_with(self, pocket: Pocket, before: Atlas, after: Atlas) {
-  require @has_dealt_with(pocket, before), before.is_start_of(after)
-  require every arrival in after.history[before.history.size..] {
-    not pocket.cells.has(arrival.cell)
-  }
-
-  claim @has_dealt_with(pocket, after)
-
-  prove if @has_given(pocket, before) { @has_given(pocket, after) }
-}
-
-// Whether a part of the copy's history is the way through a pocket.
+// Whether a part of the copy's history is the route through a pocket.
 spec fn Atlas.has_given(self, pocket: Pocket, filled: Atlas) -> Bool {
   any start in @history.size..=filled.history.size - pocket.cells.size {
-    @is_way_through(filled.history[start..start + pocket.cells.size], pocket)
+    @is_route_through(filled.history[start..start + pocket.cells.size], pocket)
       and @can_take(filled.history[start..start + pocket.cells.size], pocket)
   }
 }
@@ -46,7 +35,7 @@ spec fn Atlas.has_given(self, pocket: Pocket, filled: Atlas) -> Bool {
 // Whether all of a pocket is still free in the copy, where its region has no room for it.
 spec fn Atlas.has_withheld(self, pocket: Pocket, filled: Atlas) -> Bool {
   (every cell in pocket.cells { filled.is_unclaimed(cell) }) and any route: List<Arrival> {
-    @is_way_through(route, pocket) and not filled.can_take(route, pocket)
+    @is_route_through(route, pocket) and not filled.can_take(route, pocket)
   }
 }
 
@@ -64,7 +53,7 @@ spec fn Atlas.can_hold(self, seed: Int, count: Int, area: Int, last: Int) -> Boo
 }
 
 // Whether these arrivals give all of a pocket to its only neighbor, in the stated order.
-spec fn Atlas.is_way_through(self, route: [Arrival], pocket: Pocket) -> Bool {
+spec fn Atlas.is_route_through(self, route: [Arrival], pocket: Pocket) -> Bool {
   route.size == pocket.cells.size
     and (every cell in pocket.cells { visits(route, cell) })
     and @is_in_order(route, pocket)
@@ -114,6 +103,31 @@ spec fn Atlas.knows_source(self, entry: u32?, cell: Int, so_far: [Arrival]) -> B
   }
 }
 
+// Whether `shore` is a heap of the cells that have a source and aren't on the route yet.
+spec fn is_shore(shore: [Size], route: [Arrival], cells: [Size], sources: [u32?]) -> Bool {
+  is_heap(shore, is_lower)
+    and shore.all_distinct(cell => cell)
+    and (every cell in shore { cells.has(cell) and not visits(route, cell) })
+    and every cell in cells {
+      cell < sources.size
+        and (sources[cell] is not none) == (shore.has(cell) or visits(route, cell))
+    }
+}
+
+// The rest are lemmas.
+
+// Regions only get larger, so handing over other pockets makes no room for this one.
+proof fn Atlas.stays_dealt_with(self, pocket: Pocket, before: Atlas, after: Atlas) {
+  require @has_dealt_with(pocket, before), before.is_start_of(after)
+  require every arrival in after.history[before.history.size..] {
+    not pocket.cells.has(arrival.cell)
+  }
+
+  claim @has_dealt_with(pocket, after)
+
+  prove if @has_given(pocket, before) { @has_given(pocket, after) }
+}
+
 // A route that can go no further has been to all of its pocket.
 proof fn Atlas.covers_its_pocket(self, route: [Arrival], pocket: Pocket) {
   require @is_stretch(pocket), pocket.neighbors.size > 0
@@ -134,47 +148,6 @@ proof fn Atlas.covers_its_pocket(self, route: [Arrival], pocket: Pocket) {
   @has_all_or_none(pocket.cells, route.map(arrival => arrival.cell))
 }
 
-// If no link leads from some of a piece's cells to the rest of them, they're all of it or none.
-proof fn Atlas.has_all_or_none(self, piece: [Size], cells: [Size]) {
-  require @is_in_one_piece(piece)
-  require every a in piece {
-    every b in piece {
-      if @network.is_linked(a, b) and cells.has(a) { cells.has(b) }
-    }
-  }
-
-  claim (every cell in piece { cells.has(cell) }) or every cell in piece { not cells.has(cell) }
-
-  prove every walk: List<Size> {
-    if is_permutation(piece, walk) and @is_route(walk) {
-      every cell in piece { cells.has(cell) == cells.has(walk[0]) }
-    }
-  } by {
-    prove every j in 0..walk.size { cells.has(walk[j]) == cells.has(walk[0]) } by {
-      @goes_with_the_first(walk, cells, j)
-    }
-  }
-}
-
-proof fn Atlas.goes_with_the_first(self, walk: [Size], cells: [Size], j: Int) {
-  require @is_route(walk), 0 <= j < walk.size
-  require every a in walk {
-    every b in walk {
-      if @network.is_linked(a, b) and cells.has(a) { cells.has(b) }
-    }
-  }
-
-  claim cells.has(walk[j]) == cells.has(walk[0])
-  decreases j
-
-  prove every i in 0..j {
-    if @network.is_linked(walk[i], walk[j]) { cells.has(walk[j]) == cells.has(walk[0]) }
-  } by {
-    @goes_with_the_first(walk, cells, i)
-    @network.links_go_both_ways(walk[i], walk[j])
-  }
-}
-
 // A route that has each of a pocket's cells once is as large as that pocket.
 proof fn Atlas.matches_its_pocket(self, route: [Arrival], pocket: Pocket) {
   require @is_stretch(pocket), @is_in_order(route, pocket)
@@ -190,15 +163,4 @@ proof fn Atlas.matches_its_pocket(self, route: [Arrival], pocket: Pocket) {
 
   prove is_permutation(cells, pocket.cells)
   permutation_sum(cells, pocket.cells, cell => @network.area_or_zero(cell))
-}
-
-// Whether `shore` is a heap of the cells that have a source and aren't on the route yet.
-spec fn is_shore(shore: [Size], route: [Arrival], cells: [Size], sources: [u32?]) -> Bool {
-  is_heap(shore, is_lower)
-    and shore.all_distinct(cell => cell)
-    and (every cell in shore { cells.has(cell) and not visits(route, cell) })
-    and every cell in cells {
-      cell < sources.size
-        and (sources[cell] is not none) == (shore.has(cell) or visits(route, cell))
-    }
 }

@@ -1,9 +1,13 @@
-// The definitions that the claims about pockets are written in.
+// The definitions that the claims about pockets are written in, and the lemmas about stretches.
+//
+// A stretch is all the unclaimed cells that can be reached from one of them without entering a
+// region. A pocket is a stretch that's enclosed. A walk is a list of cells in which each but the
+// first is linked to an earlier one.
 part of atlas
 
 // Whether these cells are one whole stretch of unclaimed land, with its area and just the regions
 // that touch it.
-spec fn Atlas.is_stretch(self, stretch: Pocket) -> Bool {
+spec fn Atlas.is_stretch(self, stretch: Stretch) -> Bool {
   not stretch.cells.is_empty()
     and is_ascending(stretch.cells)
     and is_ascending(stretch.neighbors)
@@ -19,12 +23,12 @@ spec fn Atlas.is_stretch(self, stretch: Pocket) -> Bool {
 }
 
 // Whether a stretch lists a cell's owner, or the cell itself if it has none.
-spec fn Atlas.is_listed(self, cell: Size, stretch: Pocket) -> Bool {
+spec fn Atlas.is_listed(self, cell: Size, stretch: Stretch) -> Bool {
   if @holder(cell) is some(seed) { stretch.neighbors.has(seed) } else { stretch.cells.has(cell) }
 }
 
 // Whether a stretch touches a region, and has no cell on the rim.
-spec fn Atlas.is_enclosed(self, stretch: Pocket) -> Bool {
+spec fn Atlas.is_enclosed(self, stretch: Stretch) -> Bool {
   stretch.neighbors.size > 0
     and every cell in stretch.cells { cell < @network.cell_count and not @network.is_rim(cell) }
 }
@@ -34,11 +38,10 @@ spec fn Atlas.is_unclaimed(self, cell: Int) -> Bool {
 }
 
 spec fn Atlas.is_in_one_piece(self, cells: [Size]) -> Bool {
-  any route: List<Size> { is_permutation(cells, route) and @is_route(route) }
+  any walk: List<Size> { is_permutation(cells, walk) and @is_walk(walk) }
 }
 
-// Whether each cell but the first is linked to an earlier one.
-spec fn Atlas.is_route(self, cells: [Size]) -> Bool {
+spec fn Atlas.is_walk(self, cells: [Size]) -> Bool {
   every j in 1..cells.size {
     any i in 0..j { @network.is_linked(cells[i], cells[j]) }
   }
@@ -59,7 +62,7 @@ spec fn is_ascending(numbers: [Size]) -> Bool {
   }
 }
 
-spec fn are_apart_and_in_order(stretches: [Pocket]) -> Bool {
+spec fn are_apart_and_in_order(stretches: [Stretch]) -> Bool {
   every j, later in stretches {
     every i in 0..j {
       (stretches[i].cells.first() else 0) < (later.cells.first() else 0)
@@ -68,7 +71,7 @@ spec fn are_apart_and_in_order(stretches: [Pocket]) -> Bool {
   }
 }
 
-// The rest describe a search that's under way.
+// These describe a search that's under way.
 
 // Whether no link joins a marked cell to an unclaimed one that isn't marked.
 spec fn Atlas.marks_whole_stretches(self, is_seen: [Bool]) -> Bool {
@@ -88,9 +91,7 @@ spec fn Atlas.has_marked(self, found: [Size], before: [Bool], after: [Bool]) -> 
     and after.size == @network.cell_count
     and (every cell in found { @is_unclaimed(cell) and not before[cell] })
     and (every cell in 0..after.size { after[cell] == (before[cell] or found.has(cell)) })
-    and every j, later in found {
-      every i in 0..j { found[i] != later }
-    }
+    and found.all_distinct(cell => cell)
 }
 
 // Whether what lies beyond a cell's first few exits has been noted.
@@ -108,4 +109,59 @@ spec fn Atlas.has_looked(
 
 spec fn Atlas.is_noted(self, cell: Size, is_seen: [Bool], neighbors: Set<Size>) -> Bool {
   if @holder(cell) is some(seed) { neighbors.has(seed) } else { is_seen[cell] }
+}
+
+// The rest are lemmas.
+
+// Two stretches that share a cell are the same.
+proof fn Atlas.is_one_stretch(self, a: Stretch, b: Stretch, cell: Size) {
+  require @is_stretch(a), @is_stretch(b), a.cells.has(cell), b.cells.has(cell)
+  claim a == b
+
+  @has_all_or_none(a.cells, b.cells)
+  @has_all_or_none(b.cells, a.cells)
+  same_members_sorted(a.cells, b.cells, (x, y) => x < y)
+  prove every seed in a.neighbors { b.neighbors.has(seed) }
+  same_members_sorted(a.neighbors, b.neighbors, (x, y) => x < y)
+}
+
+// If no link leads from some of a piece's cells to the rest of them, they're all of it or none.
+proof fn Atlas.has_all_or_none(self, piece: [Size], cells: [Size]) {
+  require @is_in_one_piece(piece)
+  require every a in piece {
+    every b in piece {
+      if @network.is_linked(a, b) and cells.has(a) { cells.has(b) }
+    }
+  }
+
+  claim (every cell in piece { cells.has(cell) }) or every cell in piece { not cells.has(cell) }
+
+  prove every walk: List<Size> {
+    if is_permutation(piece, walk) and @is_walk(walk) {
+      every cell in piece { cells.has(cell) == cells.has(walk[0]) }
+    }
+  } by {
+    prove every j in 0..walk.size { cells.has(walk[j]) == cells.has(walk[0]) } by {
+      @goes_with_the_first(walk, cells, j)
+    }
+  }
+}
+
+proof fn Atlas.goes_with_the_first(self, walk: [Size], cells: [Size], j: Int) {
+  require @is_walk(walk), 0 <= j < walk.size
+  require every a in walk {
+    every b in walk {
+      if @network.is_linked(a, b) and cells.has(a) { cells.has(b) }
+    }
+  }
+
+  claim cells.has(walk[j]) == cells.has(walk[0])
+  decreases j
+
+  prove every i in 0..j {
+    if @network.is_linked(walk[i], walk[j]) { cells.has(walk[j]) == cells.has(walk[0]) }
+  } by {
+    @goes_with_the_first(walk, cells, i)
+    @network.links_go_both_ways(walk[i], walk[j])
+  }
 }

@@ -81,18 +81,7 @@ proof fn Atlas.was_a_pocket_before(self, pocket: Pocket, once: Atlas) {
   }
 }
 
-proof fn Atlas.is_one_stretch(self, a: Pocket, b: Pocket, cell: Size) {
-  require @is_stretch(a), @is_stretch(b), a.cells.has(cell), b.cells.has(cell)
-  claim a == b
-
-  @has_all_or_none(a.cells, b.cells)
-  @has_all_or_none(b.cells, a.cells)
-  same_members_sorted(a.cells, b.cells, (x, y) => x < y)
-  prove every seed in a.neighbors { b.neighbors.has(seed) }
-  same_members_sorted(a.neighbors, b.neighbors, (x, y) => x < y)
-}
-
-// The way through a pocket that was left is as it was, and so is the lack of room for it.
+// The route through a pocket that was left is as it was, and so is the lack of room for it.
 proof fn Atlas.is_withheld_again(self, pocket: Pocket, once: Atlas, twice: Atlas) {
   require @has_dealt_with(pocket, once), @agrees_around(pocket.cells, once)
   require once.is_stretch(pocket), pocket.neighbors.size == 1
@@ -101,8 +90,8 @@ proof fn Atlas.is_withheld_again(self, pocket: Pocket, once: Atlas, twice: Atlas
   prove not @has_given(pocket, once)
   prove every first: List<Arrival> {
     every start in once.history.size..=twice.history.size - pocket.cells.size {
-      if @is_way_through(first, pocket)
-          and once.is_way_through(twice.history[start..start + pocket.cells.size], pocket) {
+      if @is_route_through(first, pocket)
+          and once.is_route_through(twice.history[start..start + pocket.cells.size], pocket) {
         once.can_take(first, pocket)
           == once.can_take(twice.history[start..start + pocket.cells.size], pocket)
       }
