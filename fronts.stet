@@ -1,8 +1,99 @@
-// The definitions that the claims of `grow` are written in.
-part of territories
+// The definitions that the claims of `grow` are written in, starting with its main promise.
+//
+// A front is one try by a seed for one cell, and is written as the `Arrival` that it would make.
+
+import ./atlas { Arrival, Atlas }
+import ./network { Crossing, Network }
+import ./seed { Cost, Seed, due_time }
+
+// This covers each seed's first front, and each later one whose time fits in an Int.
+pub spec fn every_front_had_its_turn<Kind: Owned>(
+  atlas: Atlas,
+  seeds: [Seed<Kind>],
+  cost: fn(Kind, Crossing) -> Cost?,
+  noise: [F64],
+) -> Bool {
+  (every index in 0..seeds.size { had_its_turn(sprout(seeds, index), atlas) })
+    and every arrival in atlas.history {
+      every exit in 0..atlas.network.exit_count(arrival.cell) {
+        if onward(arrival, atlas.network.crossing(arrival.cell, exit), seeds, cost, noise)
+            is some(front) {
+          had_its_turn(front, atlas)
+        }
+      }
+    }
+}
+
+spec fn had_its_turn(front: Arrival, atlas: Atlas) -> Bool {
+  is_settled(front, atlas) and has_kept_its_turn(front, atlas)
+}
+
+// Whether a front has had its due: its cell went to one that arrived no later, which may be itself,
+// or its region was full by the time that it arrived, or the cell didn't fit and its seed was held
+// back by then.
+pub spec fn is_settled(front: Arrival, atlas: Atlas) -> Bool {
+  front.seed < atlas.origins.size
+    and front.cell < atlas.network.cell_count
+    and ((atlas.arrival(front.cell) is some(winner) and is_no_later(winner, front))
+      or (atlas.is_full(front.seed)
+        and every past in atlas.history { past.seed != front.seed or past.time <= front.time })
+      or (atlas.was_too_large(front)
+        and not atlas.fits(front.seed, front.cell)
+        and atlas.was_held_back(front.seed, front.time)))
+}
+
+// Whether no cell was claimed ahead of an eligible front by one that comes after it in the order.
+pub spec fn has_kept_its_turn(front: Arrival, atlas: Atlas) -> Bool {
+  opaque
+
+  claim if has_just_set_out(front, atlas) { result }
+
+  every count, winner in atlas.history {
+    not (was_eligible(front, atlas, count) and is_ahead(front, winner))
+  }
+}
+
+// Whether a front could have claimed its cell when `count` cells had been claimed: it had set out,
+// its cell was free, and its region wasn't full and had room for all of that cell.
+pub spec fn was_eligible(front: Arrival, atlas: Atlas, count: Int) -> Bool {
+  (front.from is not some(from) or atlas.had_claimed(from, count))
+    and not atlas.had_claimed(front.cell, count)
+    and front.seed < atlas.origins.size
+    and atlas.fitted(front.seed, front.cell, count)
+    and (not atlas.is_full(front.seed)
+      or any i in max(count, 0)..atlas.history.size { atlas.history[i].seed == front.seed })
+}
+
+// Whether no cell has been claimed since a front set out.
+pub spec fn has_just_set_out(front: Arrival, atlas: Atlas) -> Bool {
+  atlas.history.is_empty()
+    or (front.from is some(from) and not atlas.had_claimed(from, atlas.history.size - 1))
+}
+
+// Whether a front's cell was still free when its turn came, and didn't fit.
+pub spec fn was_rightly_turned_away(front: Arrival, atlas: Atlas) -> Bool {
+  front.seed < atlas.origins.size
+    and front.cell < atlas.network.cell_count
+    and atlas.was_too_large(front)
+    and not atlas.fits(front.seed, front.cell)
+    and not (atlas.arrival(front.cell) is some(winner) and is_no_later(winner, front))
+}
+
+// Whether `a` arrives before `b`, or at the same time and from a seed that isn't listed later.
+pub spec fn is_no_later(a: Arrival, b: Arrival) -> Bool {
+  a.time < b.time or (a.time == b.time and a.seed <= b.seed)
+}
+
+// The whole order of fronts: by time, by seed, by cell, and last by where they came from.
+pub spec fn is_ahead(a: Arrival, b: Arrival) -> Bool {
+  if a.time != b.time { return a.time < b.time }
+  if a.seed != b.seed { return a.seed < b.seed }
+  if a.cell != b.cell { return a.cell < b.cell }
+  b.from is some(later) and (a.from is not some(earlier) or earlier < later)
+}
 
 // The front with which a seed tries for its own cell.
-spec fn sprout<Kind: Owned>(seeds: [Seed<Kind>], index: Int) -> Arrival {
+pub spec fn sprout<Kind: Owned>(seeds: [Seed<Kind>], index: Int) -> Arrival {
   Arrival { time: seeds[index].start, seed: index, cell: seeds[index].cell, from: none }
 }
 
@@ -21,7 +112,7 @@ fn ask<Kind: Owned>(cost: fn(Kind, Crossing) -> Cost?, kind: Kind, crossing: Cro
 }
 
 // The front that follows an arrival over a crossing, or none at a barrier or if its time overflows.
-internal spec fn onward<Kind: Owned>(
+pub spec fn onward<Kind: Owned>(
   arrival: Arrival,
   crossing: Crossing,
   seeds: [Seed<Kind>],
@@ -36,7 +127,7 @@ internal spec fn onward<Kind: Owned>(
 }
 
 // Whether a front is a seed's first, or follows from the claiming of the cell that it came from.
-internal spec fn is_genuine<Kind: Owned>(
+pub spec fn is_genuine<Kind: Owned>(
   front: Arrival,
   atlas: Atlas,
   seeds: [Seed<Kind>],
@@ -55,35 +146,23 @@ internal spec fn is_genuine<Kind: Owned>(
     }
 }
 
-// Whether the race accounts for the fronts that leave a claimed cell by its first few exits.
-spec fn has_spread<Kind: Owned>(
-  race: Race,
-  arrival: Arrival,
-  exit_count: Int,
-  seeds: [Seed<Kind>],
-  cost: fn(Kind, Crossing) -> Cost?,
-  noise: [F64],
-) -> Bool {
-  every exit in 0..exit_count {
-    if onward(arrival, race.atlas.network.crossing(arrival.cell, exit), seeds, cost, noise)
-        is some(front) {
-      race.accounts_for(front)
-    }
+// Whether a map's origins have the seeds' cells and limits.
+pub spec fn matches_seeds<Kind: Owned>(atlas: Atlas, seeds: [Seed<Kind>]) -> Bool {
+  atlas.origins.size == seeds.size and every index, seed in seeds {
+    atlas.origins[index].cell == seed.cell
+      and atlas.origins[index].max_cells == seed.max_cells
+      and atlas.origins[index].max_area == seed.max_area
   }
 }
 
 // Whether every seed is on a cell, and the noise is what the seeds need.
-internal spec fn is_valid<Kind: Owned>(
-  network: Network,
-  seeds: [Seed<Kind>],
-  noise: [F64],
-) -> Bool {
+pub spec fn is_valid<Kind: Owned>(network: Network, seeds: [Seed<Kind>], noise: [F64]) -> Bool {
   has_right_noise_count(network, seeds, noise)
     and (every number in noise { 0.0 <= number <= 1.0 })
     and every seed in seeds { 0 <= seed.cell < network.cell_count }
 }
 
-spec fn has_right_noise_count<Kind: Owned>(
+pub spec fn has_right_noise_count<Kind: Owned>(
   network: Network,
   seeds: [Seed<Kind>],
   noise: [F64],
@@ -93,7 +172,7 @@ spec fn has_right_noise_count<Kind: Owned>(
 }
 
 // Whether a crossing isn't a barrier, and yet has no end that an Int can hold.
-internal spec fn overflows<Kind: Owned>(
+pub spec fn overflows<Kind: Owned>(
   arrival: Arrival,
   crossing: Crossing,
   seeds: [Seed<Kind>],
@@ -106,7 +185,7 @@ internal spec fn overflows<Kind: Owned>(
 }
 
 // Whether a map was grown by real crossings, and this seed has an open one that overflows.
-internal spec fn ends_in_overflow<Kind: Owned>(
+pub spec fn ends_in_overflow<Kind: Owned>(
   atlas: Atlas,
   index: Int,
   network: Network,
@@ -124,37 +203,8 @@ internal spec fn ends_in_overflow<Kind: Owned>(
     }
 }
 
-// Whether a map has the seeds' limits, and every front whose time fits in an Int has had its turn.
-spec fn has_run_its_course<Kind: Owned>(
-  atlas: Atlas,
-  seeds: [Seed<Kind>],
-  cost: fn(Kind, Crossing) -> Cost?,
-  noise: [F64],
-) -> Bool {
-  opaque
-
-  atlas.origins.size == seeds.size
-    and (every index, seed in seeds {
-      atlas.origins[index].max_cells == seed.max_cells
-        and atlas.origins[index].max_area == seed.max_area
-        and had_its_turn(sprout(seeds, index), atlas)
-    })
-    and every arrival in atlas.history {
-      every exit in 0..atlas.network.exit_count(arrival.cell) {
-        if onward(arrival, atlas.network.crossing(arrival.cell, exit), seeds, cost, noise)
-            is some(front) {
-          had_its_turn(front, atlas)
-        }
-      }
-    }
-}
-
-spec fn had_its_turn(front: Arrival, atlas: Atlas) -> Bool {
-  is_settled(front, atlas) and has_kept_its_turn(front, atlas)
-}
-
 // Whether a claimed cell's region isn't full, and can cross from that cell to a free one that fits.
-spec fn can_go_on<Kind: Owned>(
+pub spec fn can_go_on<Kind: Owned>(
   atlas: Atlas,
   arrival: Arrival,
   seeds: [Seed<Kind>],
@@ -165,7 +215,7 @@ spec fn can_go_on<Kind: Owned>(
   }
 }
 
-spec fn is_open<Kind: Owned>(
+pub spec fn is_open<Kind: Owned>(
   atlas: Atlas,
   index: Size,
   crossing: Crossing,

@@ -1,9 +1,7 @@
 // This file is only here for its proofs. The package's users can't import it.
-import ./territories {
-  Arrival, Atlas, Cost, Crossing, Network, Seed, ends_in_overflow, grow, is_genuine, is_valid,
-  onward, overflows,
-}
+import ./fronts { ends_in_overflow, is_genuine, is_valid, onward, overflows }
 import ./seed { delay_is_accurate }
+import ./territories { Arrival, Atlas, Cost, Crossing, Network, Seed, grow }
 
 // A function that takes a closure is proved for the closures that it's given. This one looks its
 // answers up in a table that could hold anything, so it stands for every cost function.

@@ -5,6 +5,10 @@
 // saves more than half of the time that growing takes.
 
 import ./atlas { Arrival, Atlas, Origin }
+import ./fronts {
+  has_just_set_out, has_kept_its_turn, is_ahead, is_no_later, is_settled, was_eligible,
+  was_rightly_turned_away,
+}
 import ./network { Network }
 
 // The earliest front that has set out for a cell.
@@ -144,73 +148,11 @@ fn comes_before(a: Arrival, b: Arrival) -> Bool {
   (a.seed, a.cell, a.from else -1) < (b.seed, b.cell, b.from else -1)
 }
 
-// Whether `a` arrives before `b`, or at the same time and from a seed that isn't listed later.
-pub spec fn is_no_later(a: Arrival, b: Arrival) -> Bool {
-  a.time < b.time or (a.time == b.time and a.seed <= b.seed)
-}
-
-// The whole order of fronts: by time, by seed, by cell, and last by where they came from.
-pub spec fn is_ahead(a: Arrival, b: Arrival) -> Bool {
-  if a.time != b.time { return a.time < b.time }
-  if a.seed != b.seed { return a.seed < b.seed }
-  if a.cell != b.cell { return a.cell < b.cell }
-  b.from is some(later) and (a.from is not some(earlier) or earlier < later)
-}
-
-// Whether a front could have claimed its cell when `count` cells had been claimed: it had set out,
-// its cell was free, and its region wasn't full and had room for all of that cell.
-pub spec fn was_eligible(front: Arrival, atlas: Atlas, count: Int) -> Bool {
-  (front.from is not some(from) or atlas.had_claimed(from, count))
-    and not atlas.had_claimed(front.cell, count)
-    and front.seed < atlas.origins.size
-    and atlas.fitted(front.seed, front.cell, count)
-    and (not atlas.is_full(front.seed)
-      or any i in max(count, 0)..atlas.history.size { atlas.history[i].seed == front.seed })
-}
-
-// Whether no cell was claimed ahead of an eligible front by one that comes after it in the order.
-pub spec fn has_kept_its_turn(front: Arrival, atlas: Atlas) -> Bool {
-  opaque
-
-  claim if has_just_set_out(front, atlas) { result }
-
-  every count, winner in atlas.history {
-    not (was_eligible(front, atlas, count) and is_ahead(front, winner))
-  }
-}
-
-// Whether no cell has been claimed since a front set out.
-pub spec fn has_just_set_out(front: Arrival, atlas: Atlas) -> Bool {
-  atlas.history.is_empty()
-    or (front.from is some(from) and not atlas.had_claimed(from, atlas.history.size - 1))
-}
+// The rest are the queue's own invariants.
 
 pub spec fn is_still_to_come(front: Arrival, atlas: Atlas) -> Bool {
   (every past in atlas.history { is_no_later(past, front) })
     and every _, past in atlas.turned_away { is_no_later(past, front) }
-}
-
-// Whether a front has had its due: its cell went to one that arrived no later, which may be itself,
-// or its region was full by the time that it arrived, or the cell didn't fit and its seed was held
-// back by then.
-pub spec fn is_settled(front: Arrival, atlas: Atlas) -> Bool {
-  front.seed < atlas.origins.size
-    and front.cell < atlas.network.cell_count
-    and ((atlas.arrival(front.cell) is some(winner) and is_no_later(winner, front))
-      or (atlas.is_full(front.seed)
-        and every past in atlas.history { past.seed != front.seed or past.time <= front.time })
-      or (atlas.was_too_large(front)
-        and not atlas.fits(front.seed, front.cell)
-        and atlas.was_held_back(front.seed, front.time)))
-}
-
-// Whether a front's cell was still free when its turn came, and didn't fit.
-pub spec fn was_rightly_turned_away(front: Arrival, atlas: Atlas) -> Bool {
-  front.seed < atlas.origins.size
-    and front.cell < atlas.network.cell_count
-    and atlas.was_too_large(front)
-    and not atlas.fits(front.seed, front.cell)
-    and not (atlas.arrival(front.cell) is some(winner) and is_no_later(winner, front))
 }
 
 // Whether `front` is sure to be settled once `leader` is.

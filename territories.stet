@@ -3,12 +3,14 @@
 
 pub module
 
-part fronts
-
 import ./atlas { Origin }
+import ./fronts {
+  can_go_on, ends_in_overflow, every_front_had_its_turn, has_right_noise_count, is_genuine, is_open,
+  is_valid, matches_seeds, onward, sprout, was_rightly_turned_away,
+}
 import ./network
-import ./race { Race, has_kept_its_turn, is_settled, is_still_to_come, was_rightly_turned_away }
-import ./seed { due_time }
+import ./race { Race, is_still_to_come }
+import ./seed
 
 pub type Network = network.Network
 pub type Link = network.Link
@@ -42,54 +44,17 @@ pub fn grow<Kind: Owned>(
   cost: pure fn(Kind, Crossing) -> Cost?,
   noise: [F64] = [],
 ) -> Atlas fails GrowthError {
+  // The main promise: no front was passed over, and cells were claimed in the stated order.
+  claim if succeeds { every_front_had_its_turn(result, seeds, cost, noise) }
+
   // The atlas's own claims, that regions are connected and within limits, are about these inputs.
   claim if succeeds {
-    identical(result.network, network) and result.origins.size == seeds.size
-  }
-
-  claim if succeeds {
-    every index, seed in seeds {
-      result.origins[index].cell == seed.cell
-        and result.origins[index].max_cells == seed.max_cells
-        and result.origins[index].max_area == seed.max_area
-    }
+    identical(result.network, network) and matches_seeds(result, seeds)
   }
 
   // Every cell was claimed by a front that really set out, at the time that it was due.
   claim if succeeds {
     every arrival in result.history { is_genuine(arrival, result, seeds, cost, noise) }
-  }
-
-  // No front was passed over, whether from a seed or from a claimed cell.
-  claim if succeeds {
-    every index in 0..seeds.size { is_settled(sprout(seeds, index), result) }
-  }
-
-  claim if succeeds {
-    every arrival in result.history {
-      every exit in 0..network.exit_count(arrival.cell) {
-        if onward(arrival, network.crossing(arrival.cell, exit), seeds, cost, noise)
-            is some(front) {
-          is_settled(front, result)
-        }
-      }
-    }
-  }
-
-  // Cells were claimed in the stated order, down to the lowest cell in a tie within one region.
-  claim if succeeds {
-    every index in 0..seeds.size { has_kept_its_turn(sprout(seeds, index), result) }
-  }
-
-  claim if succeeds {
-    every arrival in result.history {
-      every exit in 0..network.exit_count(arrival.cell) {
-        if onward(arrival, network.crossing(arrival.cell, exit), seeds, cost, noise)
-            is some(front) {
-          has_kept_its_turn(front, result)
-        }
-      }
-    }
   }
 
   // A seed is only held back by a front of its own, that found its cell free and too large.
@@ -127,7 +92,8 @@ pub fn grow<Kind: Owned>(
   // A time is only refused if a cell would really be claimed later than an Int can hold.
   claim if fails :time_overflow(index) {
     any so_far: Atlas {
-      has_run_its_course(so_far, seeds, cost, noise)
+      matches_seeds(so_far, seeds)
+        and every_front_had_its_turn(so_far, seeds, cost, noise)
         and ends_in_overflow(so_far, index, network, seeds, cost, noise)
     }
   }
@@ -230,6 +196,23 @@ fn spread<Kind: Owned>(
     // needed.
     time = seed.arrival_time(arrival.time, price, bump) else continue
     race.send(Arrival { time, seed: arrival.seed, cell: crossing.to, from: arrival.cell })
+  }
+}
+
+// Whether the race accounts for the fronts that leave a claimed cell by its first few exits.
+spec fn has_spread<Kind: Owned>(
+  race: Race,
+  arrival: Arrival,
+  exit_count: Int,
+  seeds: [Seed<Kind>],
+  cost: fn(Kind, Crossing) -> Cost?,
+  noise: [F64],
+) -> Bool {
+  every exit in 0..exit_count {
+    if onward(arrival, race.atlas.network.crossing(arrival.cell, exit), seeds, cost, noise)
+        is some(front) {
+      race.accounts_for(front)
+    }
   }
 }
 
