@@ -7,9 +7,6 @@ part of atlas
 pub fn Atlas.with_pockets_handed_over(self) -> Atlas {
   spec pockets = @pockets()
 
-  // With no rim, the copy is the same as the map.
-  claim @network.has_rim() or identical(result, self)
-
   // No claimed cell changes its owner or its time.
   claim identical(result.network, @network) and result.origins == @origins
   claim @history.is_prefix_of(result.history)
@@ -20,26 +17,16 @@ pub fn Atlas.with_pockets_handed_over(self) -> Atlas {
     arrival.time == @history.last()?.time and is_from_a_pocket(arrival, pockets)
   }
 
-  // Each such pocket goes whole and in the stated order, or else stays free for lack of room.
+  // With a rim, each such pocket goes whole and in the stated order, or else stays free for lack of
+  // room. With none, the copy is the same as the map.
   claim if @network.has_rim() {
-    every pocket in pockets { @has_dealt_with(pocket, result) }
+    // Publishing needs this, to use the claims of `pockets`, which could run out of memory.
+    (@history.is_empty() or @pockets() returns _)
+      and (every pocket in pockets { @has_dealt_with(pocket, result) })
+      and @keeps_who_is_held_back(result)
+  } else {
+    identical(result, self)
   }
-
-  // It holds nobody back, and only forgets a later front whose cell is no longer free.
-  claim every seed: Size {
-    result.turned_away.get(seed)
-      == if @network.has_rim()
-          and @turned_away.get(seed) is some(front)
-          and front.time > (@history.last()?.time else front.time)
-          and result.holder(front.cell) is not none {
-            none
-          } else {
-            @turned_away.get(seed)
-          }
-  }
-
-  // This lets a proof about the copy use the claims of `pockets`, which could run out of memory.
-  claim if @network.has_rim() and @history.size > 0 { @pockets() returns _ }
 
   claim never panics
   claim terminates

@@ -18,6 +18,23 @@ spec fn Atlas.is_start_of(self, later: Atlas) -> Bool {
     }
 }
 
+// Whether the copy holds back just the seeds that this map does, apart from any that it releases.
+spec fn Atlas.keeps_who_is_held_back(self, filled: Atlas) -> Bool {
+  every seed: Size {
+    filled.turned_away.get(seed)
+      == if @is_released(seed, filled) { none } else { @turned_away.get(seed) }
+  }
+}
+
+// Whether the front that held a seed back arrives after the tick of handing over, and so finds its
+// cell taken in the copy.
+spec fn Atlas.is_released(self, seed: Size, filled: Atlas) -> Bool {
+  @turned_away.get(seed) is some(front)
+    and @history.last() is some(latest)
+    and front.time > latest.time
+    and filled.holder(front.cell) is not none
+}
+
 spec fn Atlas.has_dealt_with(self, pocket: Pocket, filled: Atlas) -> Bool {
   opaque
 
