@@ -73,57 +73,61 @@ fn Atlas.unclaimed_stretches(self) -> List<Stretch> {
     // lowest.
     invariant are_apart_and_in_order(stretches)
 
-    if not is_seen[first] and not @is_claimed(first) { stretches.push(@flood(first, edit is_seen)) }
+    if not is_seen[first] and not @is_claimed(first) {
+      (walk, neighbors) = @flood(first, edit is_seen)
+      stretches.push(@stretch_of(walk, neighbors))
+    }
   }
 
   stretches
 }
 
-fn Atlas.flood(self, first: Size, edit is_seen: [Bool]) -> Stretch {
+// Marks the stretch that `first` is in. Returns a walk through it, and the seeds that touch it.
+fn Atlas.flood(self, first: Size, edit is_seen: [Bool]) -> (List<Size>, Set<Size>) {
   proved require @marks_whole_stretches(is_seen)
   proved require @is_unclaimed(first) and not is_seen[first]
-  claim @is_stretch(result) and result.cells.has(first)
+  claim @is_whole_walk(result.0, result.1) and result.0.has(first)
   claim @marks_whole_stretches(is_seen)
-  claim every cell in result.cells { not (old is_seen)[cell] }
+  claim every cell in result.0 { not (old is_seen)[cell] }
   claim every cell, is_marked in is_seen {
-    is_marked == ((old is_seen)[cell] or result.cells.has(cell))
+    is_marked == ((old is_seen)[cell] or result.0.has(cell))
   }
 
   claim never panics
   claim terminates
 
-  var cells = List<Size>(), neighbors = Set<Size>(), to_visit: List<Size> = [first]
+  var walk = List<Size>(), neighbors = Set<Size>(), to_visit: List<Size> = [first]
   is_seen[first] = true
   while to_visit.pop() is some(cell) {
     decreases is_seen.count(is_marked => not is_marked) + to_visit.size
-    invariant @has_marked(cells + to_visit, old is_seen, is_seen)
-    invariant if cells.is_empty() { to_visit == [first] } else { cells[0] == first }
-    invariant @is_walk(cells)
-    invariant cells.is_empty() or every next in to_visit {
-      any done in cells { @network.is_linked(done, next) }
+    invariant @has_marked(walk + to_visit, old is_seen, is_seen)
+    invariant if walk.is_empty() { to_visit == [first] } else { walk[0] == first }
+    invariant @is_walk(walk)
+    invariant walk.is_empty() or every next in to_visit {
+      any done in walk { @network.is_linked(done, next) }
     }
 
-    invariant every done in cells {
+    invariant every done in walk {
       @has_looked(done, @network.exit_count(done), is_seen, neighbors)
     }
 
-    invariant every seed in neighbors { @touches(seed, cells) }
+    invariant every seed in neighbors { @touches(seed, walk) }
 
     spec work = is_seen.count(is_marked => not is_marked) + to_visit.size
-    cells.push(cell)
+    walk.push(cell)
     for exit in 0..@network.exit_count(cell) {
       invariant is_seen.count(is_marked => not is_marked) + to_visit.size == work
-      invariant @has_marked(cells + to_visit, old is_seen, is_seen)
+      invariant @has_marked(walk + to_visit, old is_seen, is_seen)
       invariant every next in to_visit {
-        any done in cells { @network.is_linked(done, next) }
+        any done in walk { @network.is_linked(done, next) }
       }
 
-      invariant every done in cells[..cells.size - 1] {
+      invariant every done in walk[..walk.size - 1] {
         @has_looked(done, @network.exit_count(done), is_seen, neighbors)
       }
 
       invariant @has_looked(cell, exit, is_seen, neighbors)
-      invariant every seed in neighbors { @touches(seed, cells) }
+      invariant every seed in neighbors { @touches(seed, walk) }
 
       next = @network.crossing(cell, exit).to
       if @owner(next) is some(seed) {
@@ -137,7 +141,7 @@ fn Atlas.flood(self, first: Size, edit is_seen: [Bool]) -> Stretch {
 
   // A link can't lead into an earlier stretch, since that stretch would then have spread back along
   // it.
-  prove every cell in cells {
+  prove every cell in walk {
     every exit in 0..@network.exit_count(cell) {
       not (old is_seen)[@network.crossing(cell, exit).to]
     }
@@ -145,37 +149,27 @@ fn Atlas.flood(self, first: Size, edit is_seen: [Bool]) -> Stretch {
     @network.links_go_both_ways(cell, @network.crossing(cell, exit).to)
   }
 
-  spec walk = cells
+  (walk, neighbors)
+}
+
+// Sorts what `flood` found, and adds its area.
+fn Atlas.stretch_of(self, take walk: List<Size>, neighbors: Set<Size>) -> Stretch {
+  proved require @is_whole_walk(walk, neighbors)
+  claim @is_stretch(result)
+  claim every cell: Size { result.cells.has(cell) == (old walk).has(cell) }
+  claim never panics
+  claim terminates
+
+  var cells = walk
   cells.sort_by_int(cell => cell)
-  proof @network.areas_never_overflow(cells)
-  var area = 0
-  for at, cell in cells {
-    invariant area == cells[..at].sum(done => @network.area_or_zero(done)) and area >= 0
-
-    prove cells == cells[..at + 1] + cells[at + 1..]
-    prove cells[at + 1..].sum(later => @network.area_or_zero(later)) >= 0
-    area += @network.area(cell)
-  }
-
+  area = @network.total_area(cells)
   stretch = Stretch { cells, neighbors: neighbors.keys().sorted(), area }
 
-  // These carry what's known of the search over to its sorted result.
-  prove stretch.area == stretch.cells.sum(cell => @network.area_or_zero(cell))
-  prove every cell in walk { stretch.cells.has(cell) }
-  prove every cell in stretch.cells { walk.has(cell) }
+  // Sorting loses no cell and no neighbor.
+  prove every cell: Size { stretch.cells.has(cell) == (old walk).has(cell) }
   prove every seed in neighbors { stretch.neighbors.has(seed) }
-  prove every cell in 0..is_seen.size {
-    if @is_noted(cell, is_seen, neighbors) and not (old is_seen)[cell] { @is_listed(cell, stretch) }
-  }
-
-  prove every cell in walk {
-    every exit in 0..@network.exit_count(cell) {
-      @is_listed(@network.crossing(cell, exit).to, stretch)
-    }
-  }
-
-  prove every cell in stretch.cells {
-    @has_looked(cell, @network.exit_count(cell), is_seen, neighbors)
+  prove every cell: Size {
+    if @is_found(cell, old walk, neighbors) { @is_listed(cell, stretch) }
   }
 
   stretch

@@ -185,6 +185,24 @@ pub spec fn Network.area_or_zero(self, cell: Int) -> Int {
   if 0 <= cell < @cell_count { @area(cell) } else { 0 }
 }
 
+internal fn Network.total_area(self, cells: [Size]) -> Area {
+  proved require cells.all_distinct(cell => cell) and every cell in cells { cell < @cell_count }
+  claim result == cells.sum(cell => @area_or_zero(cell))
+  claim never panics
+
+  proof @areas_never_overflow(cells)
+  var total = 0
+  for at, cell in cells {
+    invariant total == cells[..at].sum(done => @area_or_zero(done)) and total >= 0
+
+    prove cells == cells[..at + 1] + cells[at + 1..]
+    prove cells[at + 1..].sum(later => @area_or_zero(later)) >= 0
+    total += @area(cell)
+  }
+
+  total
+}
+
 // No set of cells has more area than an Int can hold.
 pub proof fn Network.areas_never_overflow(self, cells: [Size]) {
   require cells.all_distinct(cell => cell)

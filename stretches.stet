@@ -71,7 +71,25 @@ spec fn are_apart_and_in_order(stretches: [Stretch]) -> Bool {
   }
 }
 
-// These describe a search that's under way.
+// These describe the search for stretches.
+
+// Whether a walk has each cell of one stretch once, and these are just the seeds that touch it.
+spec fn Atlas.is_whole_walk(self, walk: [Size], neighbors: Set<Size>) -> Bool {
+  not walk.is_empty()
+    and @is_walk(walk)
+    and walk.all_distinct(cell => cell)
+    and (every cell in walk { @is_unclaimed(cell) })
+    and (every seed in neighbors { @touches(seed, walk) })
+    and every cell in walk {
+      every exit in 0..@network.exit_count(cell) {
+        @is_found(@network.crossing(cell, exit).to, walk, neighbors)
+      }
+    }
+}
+
+spec fn Atlas.is_found(self, cell: Size, walk: [Size], neighbors: Set<Size>) -> Bool {
+  if @holder(cell) is some(seed) { neighbors.has(seed) } else { walk.has(cell) }
+}
 
 // Whether no link joins a marked cell to an unclaimed one that isn't marked.
 spec fn Atlas.marks_whole_stretches(self, is_seen: [Bool]) -> Bool {
