@@ -98,7 +98,7 @@ pub spec fn sprout<Kind: Owned>(seeds: [Seed<Kind>], index: Int) -> Arrival {
 }
 
 // What a crossing costs. It's none at a barrier, and where the caller's function would panic.
-spec fn price_of<Kind: Owned>(
+pub spec fn price_of<Kind: Owned>(
   kind: Kind,
   crossing: Crossing,
   cost: fn(Kind, Crossing) -> Cost?,
