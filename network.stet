@@ -195,8 +195,6 @@ internal fn Network.total_area(self, cells: [Size]) -> Area {
   for at, cell in cells {
     invariant total == cells[..at].sum(done => @area_or_zero(done)) and total >= 0
 
-    prove cells == cells[..at + 1] + cells[at + 1..]
-    prove cells[at + 1..].sum(later => @area_or_zero(later)) >= 0
     total += @area(cell)
   }
 
