@@ -1,3 +1,4 @@
+// These are here and not in tests/, since one of them calls private functions of grids.stet.
 import ./tests/helpers/cases { refusal }
 
 type Cell = Int where 0 <= it < 5
