@@ -30,7 +30,7 @@
 - If several regions could go on past the last tick, `:time_overflow` names the one that could do so
   from the cell with the lowest number.
 - Free cells that touch no region aren't a pocket.
-- Where there's no path to a rim, all free land that touches a region is a pocket, and no region is an enclave.
+- In a piece of a network that has no path to the rim, no region is an enclave.
 - A pocket that doesn't fit is skipped, holds nobody back, and doesn't stop a later one that fits.
 - A seed that was held back because its own cell didn't fit is overtaken in the copy, if that cell is handed over at
   a tick before the seed's start. At the same tick or later, it stays held back.

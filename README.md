@@ -1,10 +1,15 @@
 # territories
 
-A Stet package that spreads competing regions across any network of cells: countries on a map, grains
-in metal or patches of lichen. You supply the cells, what each crossing costs each kind of grower, and
-the seeds. You get back owners, arrival times, borders, pockets and the map at any moment.
+This Stet package grows competing regions across a network of cells, such as countries on a map, grains in metal or
+patches of lichen. You supply the cells, a seed for each region, and the cost of crossing from one cell to the next.
+You get back a map that says who claimed each cell and when.
 
-Add it with `stet add PATH/TO/territories local/territories`, and then:
+It's proved that every region stays joined to its seed and within its limits, that each cell goes to the first region
+that arrives with room for it, and that a seed never grows if its cell is taken before its start.
+[What's proved](#whats-proved) says more, and where the proofs stop.
+
+## Growing a map
+Add the package with `stet add PATH/TO/territories local/territories`, and call `grow`.
 
 ```stet
 import local/territories { Network, Seed, grow }
@@ -33,68 +38,69 @@ fn main() {
 }
 ```
 
-demo/main.stet draws a fantasy map at three moments of its history. Build it with
-`stet build demo/main.stet -o tmp/demo`, and run `tmp/demo 7 > tmp/map.svg` with any number.
+Time is counted in **ticks**, which are whole numbers in any unit that you like. At its start, a seed tries to claim
+its own cell. Each time a region claims a cell, it sends a **front** towards each neighbor. A front is one try for
+one cell, and the more its crossing costs, the later it arrives.
 
-## What you supply
-**A network.** Cells are numbered from 0. `Network.new(cell_count, links, rim)` takes any list of
-`Link { a, b, length }`, such as a mesh or a Voronoi diagram. The rim is the cells on the map's edge, and
-only matters to pockets and enclaves. If you leave it out, all free land beside a region is a pocket, none is
-handed over, and there are no enclaves.
-`Network.square_grid(width, height, diagonals)` and `Network.hex_grid(width, height)` are ready-made, with
-cell `y * width + x` and sides of length 100. Diagonals have length 141, and let a front slip between two
-cells that meet at a corner.
+A cell goes to the first front to arrive whose region has room for it, and never changes hands. Among fronts that
+arrive at the same tick, the seed that's listed first goes first, and takes its lowest-numbered cell first. A seed's
+start counts as a front that arrives at its own cell.
 
-A globe has no edge, so name all of its open ocean as the rim. A cell or two isn't safe, because **a region that
-claims or surrounds every rim cell encloses the rest of the world**: the free cells beyond it are pockets, and the
-other regions are enclaves.
+### The network
+Cells are numbered from 0. `Network.square_grid(width, height)` and `Network.hex_grid(width, height)` number them
+`y * width + x`, and join neighbors by links of length 100. For any other shape, pass a list of
+`Link { a, b, length }` to `Network.new(cell_count, links)`.
 
-**Areas,** if cells differ in size. `network.with_areas(areas)` returns any network, a grid included, with
-an area for each cell: a whole number, 0 or more, which may as well be people or farmland. Otherwise every
-area is 1. It fails with an `AreaError`, the first that applies of `:wrong_area_count`,
-`:negative_area(cell)` for the first such cell, and `:area_overflow` if an Int can't hold the total.
-Areas never change how long a crossing takes.
-
-**Seeds.** A seed is known by its position in your list.
+### The seeds
+A seed and its region are known by the seed's position in your list.
 
 | Field | Default | Meaning |
 |-|-|-|
-| `cell` | | Where it starts. |
-| `kind` | | Any value of yours, such as a people or a crystal's angle. It's passed to your cost function. |
-| `pace` | 1 | Ticks for each unit of cost, so 2 is half as fast. |
-| `start` | 0 | The tick at which it tries to claim its own cell. |
-| `max_cells` | none | The most cells that it may hold, including its own. |
-| `max_area` | none | The most area that it may hold, including its own cell's. |
-| `roughness` | 0.0 | How much noise slows it. |
+| `cell` | | It starts on this cell. |
+| `kind` | | This is any value of yours, and is passed to your cost function. |
+| `pace` | 1 | Each unit of cost takes this many ticks, so 2 is half as fast. |
+| `start` | 0 | It tries to claim its own cell at this tick. |
+| `max_cells` | none | It may hold at most this many cells, including its own. |
+| `max_area` | none | It may hold at most this much [area](#cells-of-different-sizes), including its own cell's. |
+| `roughness` | 0.0 | A higher number makes its edge more ragged. |
 
-**A cost function.** It's given a kind and a `Crossing { from, to, link, length }`, and returns a whole
-number that's 0 or more, or `none` for a barrier. Costs can differ by direction, so it can describe
-slopes, walls on single links and one-way currents, as well as terrain.
+### The costs
+Your cost function is given a seed's kind and a `Crossing { from, to, link, length }`. It returns a whole number
+that's 0 or more, or `none` for a **barrier** that this kind can't cross. Costs may differ by direction. A crossing
+takes `cost × pace` ticks.
 
-**Noise,** if any seed is rough. `grow(network, seeds, cost, noise)` takes a number from 0 to 1 for each
-cell. The package draws no random numbers, so the same input always gives the same map.
+If any seed is rough, call `grow(network, seeds, cost, noise)` with a random number from 0 to 1 for each cell.
+A crossing then takes an extra `cost × pace × roughness × noise[to]` ticks. That's rounded, so keep costs in the
+hundreds. The package draws no random numbers itself, so the same input always gives the same map.
 
-A crossing takes `cost × pace` ticks, plus `cost × pace × roughness × noise[to]` rounded to a whole
-tick. So keep costs in the hundreds if you use roughness, or rounding will hide it.
+## Reading a map
+`grow` returns the map as an `Atlas`.
 
-## Who gets a cell
-A cell goes to the first front to arrive whose region isn't full and has room for all of it, and never
-changes hands. Fronts only set out from their own region's cells. Those that arrive at the same tick go in
-this order:
-1. The seed that's listed first. A seed's start counts as a front arriving at its own cell.
-2. The cell with the lowest number, which decides what a nearly full region takes.
+| Call | The question that it answers |
+|-|-|
+| `owner(cell)`, `owners()` | Which seed holds a cell, if any does? |
+| `arrival(cell)` | Who claimed a cell, when, and from which neighbor? |
+| `arrival_times()` | When was each cell claimed? |
+| `history` | What were all the arrivals, in order? |
+| `regions()`, `sizes`, `areas` | Which cells does each seed hold, how many, and how much area? |
+| `fate(seed)` | How has a seed fared? |
+| `borders()` | Which regions touch, and by which crossings? |
+| `at(time)` | How did the map stand at that tick? The answer is an `Atlas` too. |
 
-Only fronts that have set out are in a tie. So if crossings cost 0, a cell can be claimed after one with
-a higher number at the same tick.
+A seed's fate is the first of these that applies:
+1. It's `:full` if it has reached either of its limits exactly.
+2. It's `:held_back` if it has met a free cell that didn't fit in its area limit.
+3. It's `:has_room` if it holds any cells.
+4. It's `:overtaken(rival)` if another seed holds its cell.
+5. It's `:waiting` at a moment before its start.
 
-## Area limits
-A region that has reached either of its limits exactly is **full**, and doesn't even take a cell of area 0.
-Otherwise a front claims a free cell if all of it fits, going by the region's area when the front arrives.
-If it doesn't fit, the front is turned away and the cell stays free for any rival. The region's other fronts
-go on. A seed whose own cell doesn't fit never grows.
+demo/main.stet draws a fantasy map at three moments. Build it with `stet build demo/main.stet -o tmp/demo`, and run
+`tmp/demo 7 > tmp/map.svg` with any number.
 
-A seed is **held back** from the tick at which one of its fronts is first turned away, even if a rival takes
-that cell later. A barrier, a cell that's already taken and a front that's too late for an Int hold nobody back.
+## Cells of different sizes
+Each cell has an **area**, which `network.area(cell)` returns. It's 1 unless you call `with_areas` with a whole number
+for each cell. A front is turned away from a free cell that doesn't fit in what's left of its region's `max_area`
+when it arrives. That cell stays free for rivals, and the region's other fronts go on.
 
 ```stet
 import local/territories { Link, Network, Seed, grow }
@@ -102,7 +108,7 @@ import local/territories { Link, Network, Seed, grow }
 fn main() {
   // Five small cells lie around a large one, cell 2.
   ends = [(0, 1), (0, 2), (1, 2), (1, 3), (2, 3), (2, 4), (3, 5), (4, 5)]
-  mesh = Network.new(6, ends.map(((a, b)) => Link { a, b }), rim: [0, 1, 3, 4, 5])
+  mesh = Network.new(6, ends.map(((a, b)) => Link { a, b }))
   network = mesh.with_areas([4, 3, 20, 2, 5, 6])
   seeds = [
     Seed { cell: 0, kind: 0, max_area: 10 },
@@ -116,36 +122,24 @@ fn main() {
   Console.print("{atlas.fate(0)} {atlas.fate(1)}")  // held_back full
   Console.print("{atlas.at(99).areas}")             // [4, 0]
   Console.print("{atlas.at(99).fate(0)}")           // has_room
-  Console.print("{atlas.pockets()}")                // [Pocket { cells: [2], neighbors: [0, 1], area: 20 }]
 }
 ```
 
-## What you get
-`grow` returns an `Atlas`. It fails if a seed isn't on a cell, if the noise is missing or out of range,
-or if a cell would be claimed later than an Int can hold.
+## Pockets and enclaves
+The **rim** is the cells on the map's edge. A grid's rim is its first and last rows and columns. Any other network
+has just the rim that you list, as in `Network.new(cell_count, links, rim)`.
 
-| Call | What it gives |
-|-|-|
-| `owner(cell)`, `owners()` | The seed that holds a cell, or none. |
-| `arrival(cell)`, `arrival_times()` | Who claimed a cell, when and from which neighbor, or just every cell's time. |
-| `history` | Every arrival in order, which is all that an animation needs. |
-| `regions()`, `sizes` | Each seed's cells, and how many it has. |
-| `areas`, `network.area(cell)` | Each seed's area, and a cell's. |
-| `fate(seed)` | The first that applies of `:full`, `:held_back`, `:has_room`, `:overtaken(rival)`, or `:waiting` at a moment before its start. |
-| `borders()` | For each pair of regions that touch, the crossings between them. |
-| `pockets()` | Stretches of unclaimed cells that are cut off from the rim, with the area of each and the regions around it. |
-| `enclaves()` | Regions that can only reach the rim through one other region. |
-| `at(time)` | The map as it stood then, as an Atlas with all of these calls. |
-| `with_pockets_handed_over()` | A copy in which pockets belong to the regions around them, as an Atlas too. |
+A **pocket** is a stretch of free cells that touches a region and is cut off from the rim, such as a lake.
+`pockets()` gives each one's cells, its area and the regions around it. An **enclave** is a region that can only
+reach the rim through one other region, and `enclaves()` lists those.
 
-Asking about a cell or a seed that doesn't exist panics. So does a negative cost or limit, a pace below 1,
-or a roughness that's negative or isn't finite. Growing 1,000 rough seeds over a million cells
-with eight neighbors each takes about a second and 330 MB.
+A globe has no edge, so name all of its open ocean as the rim. A cell or two isn't safe, because **a region that
+claims or surrounds every rim cell encloses the rest of the world**: the free cells beyond it are pockets, and the
+other regions are enclaves.
 
-## Handing over pockets
-A lake that nobody can enter is left as a hole in the country around it. `with_pockets_handed_over()` returns a
-copy of any map, even one at an earlier moment, in which such holes are filled. It never fails, and doing it
-again changes nothing.
+### Handing over pockets
+`with_pockets_handed_over()` fills the holes in regions. It returns a copy of the map, in which each pocket that
+touches just one region belongs to that region, if it has room for all of it. Other pockets stay free.
 
 ```stet
 import local/territories { Network, Seed, grow }
@@ -167,96 +161,88 @@ fn main() {
 }
 ```
 
-- A pocket that touches just one region goes to it whole. Any other pocket stays free.
-- **It needs a rim,** since nothing else tells a lake from open country. On a network with no rim cell, nothing is
-  handed over, and the copy is the same as the map. If a network is in separate pieces, each needs a rim cell of its
-  own, or a lone region there can still be handed all of its piece.
-- **Limits still hold.** A pocket stays free if its region has no room for all of it, after the pockets before it,
-  or would be full before the pocket's last cell, even though that has area 0.
-- This isn't growth, so costs, barriers, pace and noise play no part. The cells count as claimed at the tick of the
-  map's latest claim.
-- They go at the end of the history, in the order of `pockets()`. Within a pocket, the next cell is the lowest that's
-  linked to the region so far, and it comes from its lowest neighbor there.
-
-It finds the pockets, copies the map and puts each pocket's cells in order. For a lake of a million cells on a grid,
-that takes up to a tenth of a second, which is two to five times as long as `pockets()`.
+**On a network with no rim, nothing is handed over,** since nothing tells a lake from open country. There, all free
+land beside a region is a pocket, and there are no enclaves. If a network is in separate pieces, give each a rim cell,
+or a lone region can be handed all of its piece.
 
 ## What's proved
-**Networks.** `Network.new` accepts exactly the links and rims that name its cells, up to 2^30 cells and
-2^30 links. Each link can be crossed both ways, nothing else can, and the rim is the cells that you listed.
-A refusal names a link or a rim entry that's really at fault, or a size that's really too large.
-A grid has `width × height` cells, and its rim is its first and last rows and columns. One with at most
-2^28 cells is never refused. Every area is 1 at first. `with_areas` gives each cell the area that you listed,
-keeps the links and the rim, and refuses only a wrong count, a negative area or too large a total, in that order.
+**Growing is fair, and keeps to the limits.**
+- Every region is joined to its seed through its own cells, and is within its limits. No cell is claimed twice.
+- Each cell goes to the first front with room for it, and ties go in the order above. Growth goes on until no region
+  can take another cell.
+- No front crosses a barrier, and each crossing takes the time given above.
+- No seed grows before its start, or at all if it's overtaken before then.
+- A seed is held back when one of its fronts finds a free cell that doesn't fit, and for no other reason.
 
-**Whenever `grow` returns a map:**
-- Every region is joined to its seed through its own cells, along links that you supplied.
-- No region has more cells or more area than its limits, or takes a cell once it's full. No cell is
-  claimed twice.
-- Every cell was claimed at its seed's start, or by a crossing that isn't a barrier and that took exactly
-  the time given above. The delay from noise is worked out in floats. It's within 0.51 of a tick of
-  `cost × pace × roughness × noise`, if `cost × pace` is at most 10^9, roughness at most 1,000 and the
-  time at most 2^62.
-- A front takes its cell, unless another got there first or won the tie, its region is full, or the cell
-  doesn't fit. If only the fit stops it, its seed is held back by that tick. A front that's too late for an Int
-  never arrives, and is covered below.
-- A seed is only held back if one of its own fronts reached a free cell that didn't fit.
-- Cells are claimed in order of time. Among fronts that have set out and can take their cells, a tie goes to
-  the seed that's listed first, and then to the lowest cell.
-- A seed that's overtaken before its start time never grows, and no seed grows early.
+**Only bad input is refused.**
+- `Network.new`, `with_areas` and `grow` refuse the faults in [the fine print](#fine-print), and the reason that
+  they give is true. A network has just the links, rim and areas that you gave it.
+- A grid has the right number of cells and the right rim, and is never refused if it has at most 2^28 cells.
+- `grow` ends if your cost function does. Valid input always gets a map if costs are at most 1,000,000, paces 100,
+  roughness 10 and starts 2^61.
 
-**When `grow` fails:**
-- It refuses bad noise and a seed that isn't on a cell, and the reason that it gives is always true.
-- It refuses a time exactly when some region could still take a cell after the last tick that an Int can hold.
-  So a map is never cut short, and a crossing that no front needs can be as slow as you like.
-- It always ends, if your cost function does.
-- Valid input always gets a map, for any network and any number of seeds, if costs are at most 1,000,000,
-  paces 100, roughness 10 and starts 2^61.
+**A map tells the truth, at any moment.**
+- `at(time)` shows exactly the cells that had been claimed, and the seeds that had been held back, by then.
+- Owners, times, regions, sizes, areas and fates all agree with what happened.
+- Every border and every pocket is reported once, and none is made up.
 
-**Of every map, at any moment:**
-- `at(time)` has exactly the cells that had been claimed by then, and is connected and within limits too.
-  Only fronts that had been turned away by then hold a seed back.
-- A region's area is the sum of its cells' areas, and so is a pocket's.
-- Where every area is 1, a region's area is its number of cells, and any cell fits until it's full.
-- `owners`, `arrival_times`, `regions` and `sizes` agree with the history. `fate` agrees with the history,
-  the limits and the fronts that were turned away.
-- `borders` has each pair of regions that a link joins, once and in order, with just the crossings
-  between them.
-- `pockets` has each whole stretch of unclaimed cells that touches a region and isn't on the rim, once
-  and in order, with just the regions that touch it. It has nothing else.
-
-**Handing over pockets** always ends, and never fails or panics. If the network has no rim cell, the copy is the same
-as the map. Otherwise, in the copy:
-- The history starts with the map's, so no claimed cell changes its owner or its time.
-- Every region is joined to its seed and within its limits, and took no cell once it was full. All that's proved
-  of every map holds too.
-- Every other claimed cell is from a pocket that touched only its new owner, and has the tick of the latest claim.
-- A pocket that touches one region goes whole, with its cells in the stated order and from the stated neighbors.
-  It only stays free, all of it, if that region in the copy has no room for it or would be full before its last cell.
-- Nobody is newly held back. A seed that was held back stays so, unless it's now full, or the cell that didn't fit
-  was handed over at a tick before its front arrived.
+**Handing over does no harm.**
+- It never fails, takes no cell from anyone, changes no claimed cell's time and holds no new seed back. Regions stay
+  joined to their seeds and within their limits.
+- With a rim, a pocket that touches one region goes to it whole, in the fine print's order of cells, or else stays
+  free for lack of room. No other cell is handed over. With no rim, the copy is the same as the map.
 - Handing over again changes neither the history nor who's held back.
 
-**Where the proofs stop.** `grow` is proved for two cost functions: the demo's, and one that stands in for yours
-by looking its costs up in any table, with Ints as kinds (proved.stet). Only with the table is it proved to return
-a map and never panic, since your own cost function could panic. Apart from handing over, what's said above of the
-other calls holds whenever they return, and doesn't rule out a panic. No proof covers running out of memory, and
-all rely on the claims of Stet's own libraries.
+### Where the proofs stop
+`grow` is proved for two cost functions: the demo's, and one that stands in for yours by looking its costs up in any
+table, with Ints as kinds. Only with the table is it proved to return a map and never panic, since your own function
+could panic. Finding pockets and handing them over never panic. What's said of the other calls holds whenever they
+return, and doesn't rule out a panic.
+
+The delay from noise is worked out in floats. It's proved to be within 0.51 of a tick of the formula, if
+`cost × pace` is at most 10^9, roughness at most 1,000 and the time at most 2^62.
+
+No proof covers running out of memory, and all rely on the claims of Stet's own libraries. Indexes and arithmetic
+that aren't proved safe are checked at run time.
 
 ## What's only tested
-- `enclaves` is compared with a slow model, on thousands of small networks and on meshes of up to 144
-  cells. So are borders and pockets, and on the small ones so are growth and the fates at each moment.
-- Pockets are handed over in the order that they're reported, so that an earlier one has the first call on a
-  region's room. The whole copy is compared with a slow model, on those small networks and on meshes.
-- Where every area is 1, growing with area limits gives the same map and fates as growing with cell limits.
-  The two are compared on thousands of small networks. The proof above is only about one map.
-- The grids' links are compared with the distances between their cells' centers.
-- A network lists a link just once from each end, so that no border has a crossing twice.
-- Rough crossings whose numbers are larger than those above are compared with exact arithmetic. The
-  proof only says that they follow the same formula in floats.
-- test/importer.sh adds the package to a new project, runs the examples above, prints each kind of result
-  and proves that project. test/large.stet runs a million cells.
-- slow/publish.sh checks that programs which trust the published package can assume its claims. `stet prove` doesn't
-  show that. The script takes a few minutes, so `stet test` leaves it out: run it after you change code or a proof.
+- Enclaves are compared with a slow, plain model on thousands of small networks. So are growth, borders, pockets and
+  handing over, on top of their proofs.
+- Only that comparison and a few cases show that an earlier pocket has the first call on a region's room.
+- Where every area is 1, area limits are tested to give the same map and fates as cell limits.
+- A grid's links are compared with the distances between its cells' centers.
+- A network is tested to list a link once from each end, so that no border has a crossing twice.
+- Delays from noise with larger numbers than those above are compared with exact arithmetic.
+- Scripts run this page's examples, grow a million cells, and check that programs which trust the published package
+  can assume its claims.
 
-Indexes and arithmetic that aren't proved safe are checked at run time.
+## Fine print
+**Failures and panics**
+- A network is refused if a link or the rim names a cell that isn't there, or if it has over 2^30 cells or links.
+- `with_areas` fails with the first that applies of `:wrong_area_count`, `:negative_area(cell)` for the first such
+  cell, and `:area_overflow` if an Int can't hold the total.
+- `grow` fails if the noise is missing, of the wrong length or out of range, if a seed isn't on a cell, or if a cell
+  would really be claimed later than an Int can hold.
+- Asking about a cell or a seed that doesn't exist panics. So does a negative cost or limit, a pace below 1, or
+  a roughness that's negative or isn't finite.
+
+**Growing**
+- `square_grid(width, height, diagonals: true)` adds links of length 141. They let a front slip between two cells
+  that meet at a corner.
+- Only fronts that have set out are in a tie. So if crossings cost 0, a cell can be claimed after one with a higher
+  number at the same tick.
+- Areas never change how long a crossing takes. A full region doesn't even take a cell of area 0, and a seed whose
+  own cell doesn't fit never grows.
+- A seed is held back from the tick at which a front is first turned away, even if a rival takes that cell later.
+  A barrier, a cell that's already taken and a front that's too late for an Int hold nobody back.
+
+**Handing over**
+- Costs, barriers, pace and noise play no part. The cells count as claimed at the tick of the map's latest claim.
+- They go at the end of the history, in the order of `pockets()`. Within a pocket, the next cell is the lowest that's
+  linked to the region so far, and it comes from its lowest neighbor there.
+- A pocket stays free if earlier ones have left too little room, or if its region would be full before the pocket's
+  last cell, even one of area 0.
+
+**Speed**
+- Growing 1,000 rough seeds over a million cells with eight neighbors each takes about a second and 330 MB.
+- Handing over a lake of a million cells on a grid takes about a tenth of a second.
